@@ -1,0 +1,3 @@
+# shelf
+
+Finds the categories behind inconsistently nested advice folders, and browses by any of them.

@@ -1,0 +1,54 @@
+// Lists the folders and documents on a shelf. It never opens a document or follows a link.
+import file_trees
+import io
+import system
+
+// A file, or a symbolic link to anything. Names are in `system.decode_file_name`'s form.
+pub data Document { name: Text, is_link: Bool = false }
+
+pub data Listing {
+  // The documents directly in each folder, by its path below the shelf. The top's path is "", and
+  // a folder comes before those inside it.
+  folders: Map<Text, List<Document>>,
+  // A message for each part of the shelf that couldn't be read.
+  problems: List<Text> = [],
+}
+
+pub fn read_shelf(shelf: Path) -> Listing {
+  var listing = Listing { folders: Map() }
+  listing.folders[""] = []
+  file_trees.walk_in(io.Folder.open_to_read(shelf), entry => {
+    if entry.name.starts_with(".") { return :skip }
+    listing.add(entry) catch e { listing.problems.push("{e}") }
+    :enter
+  })
+
+  listing
+}
+
+fn Listing.add(edit self, entry: file_trees.WalkEntry) {
+  path = system.decode_file_name(entry.relative_path)
+  match entry.event {
+    :found(:folder) => @folders[path] = []
+    :found(:file) => @add_document(path, is_link: false)
+    :found(:link) => @add_document(path, is_link: true)
+    :failed(reason) => fail file_trees.error_at(entry, reason)
+    :found(:unknown) => fail file_trees.error_at(entry, :unsupported)
+    :found(:pipe | :socket | :char_device | :block_device) | :leaving(_) => {}
+  }
+}
+
+pub fn Listing.add_document(edit self, path: Str, is_link: Bool) {
+  (folder, name) = split_path(path)
+  @folders.get_or_insert(folder, []).push(Document { name, is_link })
+}
+
+// Returns the folder that holds the path, and its last name.
+pub fn split_path(path: Str) -> (Str, Str) {
+  (before, after) = path.cut_last('/')
+  if after is some(name) { (before, name) } else { ("", path) }
+}
+
+pub fn join_path(folder: Str, name: Str) -> Text {
+  if folder.is_empty() { name } else { "{folder}/{name}" }
+}

@@ -1,0 +1,11 @@
+// Decides when two spellings are the same name.
+import unicode
+
+// What all the spellings of one name have in common. Only `id` makes one, so a raw spelling can't
+// be compared or looked up by mistake.
+pub type Id { text: Text }
+
+pub Id is Equal
+
+// Ignores case, spaces at the ends and whether accents are composed, but not the accents.
+pub fn id(spelling: Str) -> Id { Id { text: unicode.name_key(spelling) } }

@@ -1,0 +1,23 @@
+#!/bin/sh
+# Tries the built program, $PROGRAM, on what only a real file system has. It runs in an empty folder.
+set -eu
+
+# Compares standard input with the arguments, which are a printf format and its values.
+expect() {
+  cat > actual
+  printf "$@" | cmp -s - actual || { echo "expected $*, but got: $(cat actual)"; exit 1; }
+}
+
+legacy=$(printf 'Hu\325')  # This is Huế in TCVN3, which isn't UTF-8.
+mkdir -p s/Huế "s/$legacy" outside
+touch s/Huế/a "s/$legacy/b" outside/secret
+mkfifo s/Huế/pipe
+ln -s .. s/Huế/loop
+ln -s ../../outside s/Huế/out
+ln -s s alias
+
+# Links are listed but not followed, and a pipe is neither listed nor opened.
+"$PROGRAM" s find Huế | expect 's/Huế/a\ns/Huế/loop\ns/Huế/out\n'
+
+# The shelf itself may be a link, and a name that isn't UTF-8 comes back as it was.
+"$PROGRAM" alias/ find -0 "$legacy" | expect 'alias/%s/b\0' "$legacy"

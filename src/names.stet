@@ -9,3 +9,10 @@ pub Id is Equal
 
 // Ignores case, spaces at the ends and whether accents are composed, but not the accents.
 pub fn id(spelling: Str) -> Id { Id { text: unicode.name_key(spelling) } }
+
+// A category that staff have named, such as "tỉnh". Its spellings are merged as a name's are.
+pub type Kind { pub readonly text: Text }
+
+pub Kind is Equal
+
+pub fn kind(spelling: Str) -> Kind { Kind { text: unicode.name_key(spelling) } }

@@ -1,4 +1,5 @@
 // The shelf's folders, each with the labels that its path names, so that nesting order is gone.
+import ./labels { Labels }
 import ./listing { Document, Listing }
 import ./names { Id }
 
@@ -7,11 +8,15 @@ pub data Folder { path: Text, labels: List<Id>, documents: List<Document> }
 
 pub data Catalog { folders: List<Folder> }
 
-pub fn Catalog.new(found: Listing) -> Catalog {
+pub fn Catalog.new(found: Listing, staff: Labels) -> Catalog {
   Catalog {
     folders: found.folders.map((path, documents) => Folder {
       path,
-      labels: if path.is_empty() { [] } else { path.split('/').map(name => names.id(name)) },
+      labels: if path.is_empty() {
+        []
+      } else {
+        path.split('/').map(name => staff.label_of(names.id(name)))
+      },
       documents,
     }),
   }

@@ -25,7 +25,9 @@ pub fn Labels.label_of(self, name: Id) -> Id { @joins.get(name) else name }
 
 pub fn Labels.role_of(self, name: Id) -> Role? { @roles.get(@label_of(name)) }
 
-pub fn Labels.spelling_of(self, name: Id) -> Str? { try @spellings.get(name) }
+pub fn Labels.spelling_of(self, name: Id) -> Text {
+  @spellings.get(name) else panic("staff's names come from `spell`")
+}
 
 // Notes how staff spell a name, and returns its id.
 pub fn Labels.spell(edit self, spelling: Str) -> Id {

@@ -1,6 +1,8 @@
 // These tests run the real main on a simulated machine, whose shelf is the folder s.
 import unicode
-import server/scenarios { CommandResult, run_command, write_file }
+import server/scenarios {
+  CommandResult, check_all_or_nothing, check_concurrent, read_file, run_command, write_file,
+}
 
 fn with_shelf(paths: [Str], scene: fn()) {
   scenarios.run(main, autostart: false, () => {
@@ -59,5 +61,70 @@ test "a folder that can't be read makes the answer incomplete" with scenarios {
       stdout: "s/Huế/a\n",
       stderr: "shelf: the answer is incomplete: \"locked\": access is denied\n",
     }
+  })
+}
+
+test "names with different accents are one label only while staff join them" with scenarios {
+  with_shelf(["Hòa/a", "Hoà/b", "Hoa/c"], () => {
+    expect output("label tỉnh Hòa") == "Hòa: labelled tỉnh\n"
+    expect output("find Hòa") == "s/Hòa/a\n"
+    expect output("join Hòa Hoà") == "Hòa: labelled tỉnh\nHoà: labelled tỉnh, listed under Hòa\n"
+    expect output("find {each("Hòa", "Hoà")}") == "s/Hoà/b\ns/Hòa/a\n"
+    expect output("split Hoà") == "Hoà: unlabelled\n"
+    expect output("find Hòa") == "s/Hòa/a\n"
+  })
+}
+
+test "a join that would override a staff label saves nothing" with scenarios {
+  with_shelf(["Huế/a"], () => {
+    _ = output("label tỉnh Huế")
+    _ = output("ignore Huệ")
+    before = read_file("s/.shelf-labels.json")
+    expect run_command("s join Huế Hue Huệ") == CommandResult {
+      exit_code: 2,
+      stderr: "shelf: can't join Huế and Huệ: one is labelled tỉnh and the other is ignored. "
+        + "Unlabel one first\n",
+    }
+
+    expect read_file("s/.shelf-labels.json") == before
+    expect output("unlabel Huệ") == "Huệ: unlabelled\n"
+    expect output("join Huế Huệ").contains("listed under Huế")
+  })
+}
+
+test "a damaged labels file is reported and left as it is" with scenarios {
+  with_shelf([".shelf-labels.json"], () => {
+    ran = run_command(each("s find", "s label tỉnh Huế"))
+    expect ran.exit_code == 2 and ran.stderr.contains(".shelf-labels.json is damaged")
+    expect read_file("s/.shelf-labels.json") == "advice"
+  })
+}
+
+test "a name that no folder could have is refused" with scenarios {
+  with_shelf(["a"], () => {
+    expect run_command(each("s label tỉnh a/b", "s label ' ' a", "s label tỉnh")).exit_code == 2
+    expect read_file("s/.shelf-labels.json") is none
+  })
+}
+
+table Concurrent | arguments: Str {
+  label          | "s label tỉnh Huế"
+  ignore         | "s ignore Hue"
+  join           | "s join Huế Hue"
+  split          | "s split Hue"
+  find           | "s find Huế"
+}
+
+test "two commands at once act as if one ran after the other" (
+  first: Concurrent,
+  second: Concurrent,
+) with scenarios {
+  with_shelf(["Huế/a", "Hue/b"], () => check_concurrent(first.arguments, second.arguments))
+}
+
+test "whatever fails, the labels are the old ones or the new ones" with scenarios {
+  with_shelf(["Huế/a", "Hue/b", "Huệ/c"], () => {
+    _ = output("label tỉnh Huế")
+    check_all_or_nothing("s join Huế Hue Huệ", reads: ["s find Huế"])
   })
 }

@@ -1,0 +1,89 @@
+import random
+
+// Returns the guesses as sorted "name=kind" words. Paths and examples have spaces between them.
+fn guessed(paths: Str, labelled: Str) -> Text {
+  var staff = Labels()
+  for example in labelled.words() {
+    (name, kind) = example.cut('=')
+    staff.set_role(
+      names.id(name),
+      if kind is some(text) { :kind(names.kind(text)) } else { :ignored },
+    )
+  }
+
+  folders = paths.words().map(path => path.split('/').map(name => names.id(name)))
+  guesses = infer(Outline(folders), staff)
+  spellings = Set.of(paths.replace("/", " ").words().list()).keys().sorted()
+  spellings.filter_map(name => "{name}={(try guesses.get(names.id(name))).kind.text}").join(" ")
+}
+
+// In these tests, p is a province, t a topic and y a year. The first of each is staff's example.
+const examples = "p1=p t1=t y1=y"
+
+test "a kind spreads to siblings, and from them to other branches" {
+  expect guessed("a/p1 a/p2 b/p2 b/p3 c/x", examples) == "p2=p p3=p"
+}
+
+test "an only child takes the kind of its cousins" {
+  expect guessed("p1/t1 p2/t2", examples) == "p2=p t2=t"
+}
+
+test "kinds that share the top folder are told apart by what they hold" {
+  paths = "p1/t1 p1/t2 p2/t1 y1/p1/t3 y2/p3/t2 t1/p2/y1 t4/p4/y2"
+  expect guessed(paths, examples) == "p2=p p3=p p4=p t2=t t3=t t4=t y2=y"
+}
+
+test "a kind with no example isn't mistaken for its neighbors" {
+  expect guessed("p1/t1/y1 p2/t2/y2 y1/p1/t1 y2/p2/t1", "p1=p t1=t") == "p2=p t2=t"
+}
+
+test "volunteers' own folders get no kind" {
+  expect guessed("lan/p1/t1 lan/p2/t2 minh/y1/p2 minh/y2/p1", examples) == "p2=p t2=t y2=y"
+}
+
+test "a province filed inside another is still a province, and so is the outer one" {
+  paths = "a/p1/t1 a/p2/t1 a/p2/t2 a/p2/p3/t1 b/y1/p1 b/y1/p3"
+  expect guessed(paths, examples) == "p2=p p3=p t2=t"
+}
+
+test "a tie is left open" { expect guessed("a/p1 a/x b/t1 b/x", examples) == "" }
+
+test "one stray place doesn't outweigh the others" {
+  expect guessed("a/p1/t1/x a/p2/t1/x a/x", examples) == "p2=p"
+}
+
+test "an ignored name gets no guess" { expect guessed("p1 p2 x", "p1=p x") == "p2=p" }
+
+expect guessed("", examples) == ""
+expect guessed("p1/t1 p2/t2", "") == ""
+
+type Word = p1 | p2 | p3 | t1 | t2 | y1 | y2 | x
+
+test "the order of folders and of examples makes no difference" (paths: List<List<Word>>) {
+  texts = paths.map(path => path.map(word => word.name).join("/"))
+  expect guessed(texts.join(" "), examples) == guessed(texts.reversed().join(" "), "y1=y t1=t p1=p")
+}
+
+// Three volunteers each file 100 documents in an order of their own, and one in twenty leaves a
+// level out.
+fn made_up_shelf(seed: Int, has_own_folders: Bool) -> Text {
+  var rng = random.new(seed), paths = List<Text>()
+  for volunteer in 0..3 {
+    var order = [("p", 20), ("t", 10), ("y", 5)]
+    rng.shuffle(edit order)
+    for _ in 0..100 {
+      var path = order.map(((kind, count)) => "{kind}{1 + rng.below(count)}")
+      if rng.below(20) == 0 { _ = path.remove(rng.below(3)) }
+      if has_own_folders { path.insert(0, "v{volunteer}") }
+      paths.push(path.join("/"))
+    }
+  }
+
+  paths.join(" ")
+}
+
+test "one example of each kind is enough for made-up shelves" {
+  words = guessed(made_up_shelf(each(0..15), each(true, false)), examples).words().list()
+  expect words.filter(word => word[0] != word[word.size - 1]) == []
+  expect words.size == 19 + 9 + 4
+}

@@ -1,25 +1,88 @@
-// The shelf's folders, each with the labels that its path names, so that nesting order is gone.
+// The shelf's folders, each with the labels that its path names, and the kind of each label.
+import unicode
+import ./inference { Guess }
 import ./labels { Labels }
 import ./listing { Document, Listing }
-import ./names { Id }
+import ./names { Id, Kind }
+import ./outline { Outline }
 
 // `labels` has one item for each name in `path`, from the top down.
 pub data Folder { path: Text, labels: List<Id>, documents: List<Document> }
 
-pub data Catalog { folders: List<Folder> }
+pub type Catalog {
+  pub readonly folders: List<Folder>,
+  pub readonly staff: Labels,
+  // Every label that a folder has, and the spelling to show for it.
+  pub readonly spellings: Map<Id, Text>,
+  // This is private so that no other module can take a guess over staff's word.
+  guesses: Map<Id, Guess>,
+}
 
-pub fn Catalog.new(found: Listing, staff: Labels) -> Catalog {
-  Catalog {
-    folders: found.folders.map((path, documents) => Folder {
-      path,
-      labels: if path.is_empty() {
-        []
-      } else {
-        path.split('/').map(name => staff.label_of(names.id(name)))
-      },
-      documents,
-    }),
+// What a label is, and on whose word.
+pub type Standing = labelled(Kind) | ignored | inferred(Guess) | unplaced
+
+pub fn Catalog.new(found: Listing, take staff: Labels) -> Catalog {
+  folders = found.folders.map((path, documents) => Folder {
+    path,
+    labels: listing.names_in(path).map(name => staff.label_of(names.id(name))),
+    documents,
+  })
+
+  guesses = inference.infer(Outline(folders.map(folder => folder.labels)), staff)
+  Catalog { spellings: choose_spellings(folders, staff), folders, staff, guesses }
+}
+
+// Chooses the spelling that most folders use, and for joined names, one of the name staff kept.
+fn choose_spellings(folders: [Folder], staff: Labels) -> Map<Id, Text> {
+  var uses = Map<Id, Map<Text, Int>>()
+  for folder in folders {
+    label = folder.labels.last() else continue
+    (_, name) = listing.split_path(folder.path)
+    edit counts = uses.get_or_insert(label, Map())
+    if names.id(name) == label { counts.increment(unicode.nfc(unicode.trim(name))) }
   }
+
+  Map.of_pairs(uses.map((label, counts) => {
+    (label, counts.entry_list().max_by(entry => entry.value)?.key else staff.spelling_of(label))
+  }))
+}
+
+pub fn Catalog.standing(self, label: Id) -> Standing {
+  claim if @staff.role_of(label) is some(:kind(kind)) { result == :labelled(kind) }
+  claim if @staff.role_of(label) is some(:ignored) { result is :ignored }
+
+  match @staff.role_of(label) {
+    some(:kind(kind)) => :labelled(kind)
+    some(:ignored) => :ignored
+    none => if @guesses.get(label) is some(guess) { :inferred(guess) } else { :unplaced }
+  }
+}
+
+pub fn Catalog.kind_of(self, label: Id) -> Kind? {
+  // What staff said stands, whatever inference came up with.
+  claim if @staff.role_of(label) is some(:kind(kind)) { result == kind }
+  claim if @staff.role_of(label) is some(:ignored) { result is none }
+
+  match @standing(label) {
+    :labelled(kind) => kind
+    :inferred(guess) => guess.kind
+    :ignored | :unplaced => none
+  }
+}
+
+// Returns the kinds that staff have named, in alphabetical order.
+pub fn Catalog.kinds(self) -> List<Kind> {
+  used = @staff.roles.filter_map((name, role) => {
+    if role is :kind(kind) and not @staff.joins.has(name) { kind } else { none }
+  })
+
+  Set.of(used).keys().sorted_by(kind => names.sort_key(kind.text))
+}
+
+// Returns the labels in alphabetical order.
+pub fn Catalog.sorted(self, labels: [Id]) -> List<Id> {
+  keyed = labels.map(label => (names.sort_key(@spellings[label]), label))
+  keyed.sorted_by(((key, _)) => (key.0[..], key.1[..])).map(((_, label)) => label)
 }
 
 // Returns the folders whose paths name all the chosen labels.
@@ -33,4 +96,16 @@ pub fn narrow(folders: [Folder], chosen: [Id]) -> List<Folder> {
   }
 
   folders.filter(folder => chosen.all(label => folder.labels.has(label)))
+}
+
+pub fn count_documents(folders: [Folder]) -> Int { folders.sum(folder => folder.documents.size) }
+
+// Counts the documents under each label. A path that has a label twice counts once.
+pub fn count_by_label(folders: [Folder]) -> Map<Id, Int> {
+  var counts = Map<Id, Int>()
+  for folder in folders {
+    for label in Set.of(folder.labels) { counts.get_or_insert(label, 0) += folder.documents.size }
+  }
+
+  counts
 }

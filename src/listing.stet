@@ -49,6 +49,10 @@ pub fn split_path(path: Str) -> (Str, Str) {
   if after is some(name) { (before, name) } else { ("", path) }
 }
 
+pub fn names_in(path: Str) -> List<Str> {
+  if path.is_empty() { [] } else { path.split('/').list() }
+}
+
 pub fn join_path(folder: Str, name: Str) -> Text {
   if folder.is_empty() { name } else { "{folder}/{name}" }
 }

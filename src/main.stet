@@ -1,19 +1,20 @@
-// The command line. Each command reads the shelf afresh, so no answer is stale.
+// The command line, and all that the program prints.
 import cli
 import io
 import printf
 import system
 import unicode
-import ./catalog { Catalog }
-import ./labels_file
-import ./listing
 import ./names
-import ./teaching
+import ./queries
+import ./report { Report }
+import ./survey
+import ./teaching { teach }
 
 // Finds the categories behind inconsistently nested advice folders, and browses by any of them.
 data Options { shelf: cli.File, command: Command }
 
 type Command =
+  | survey                           // show the kind of each folder name, and why
   | find(names: List<Text>, Find)    // print the paths of the documents filed under all these names
   | label(kind: Name, names: Names)  // say that these folder names are of this kind
   | ignore(names: Names)             // say that these names are of no kind
@@ -33,6 +34,7 @@ Find is cli.Cli { null as "-0 --null" }
 
 table Exit   | code: u8 {
   done       | 0
+  not_found  | 1
   failed     | 2
   incomplete | 3
 }
@@ -43,53 +45,47 @@ fn warn(message: Str) {
   io.print_error("shelf: {printf.replace_control_chars(message)}")
 }
 
-// Folder names are other people's text, so none may move the cursor or start a line.
-fn print(lines: [Text]) {
-  io.with_stdout(add => for line in lines { add("{printf.replace_control_chars(line)}\n") })
+fn print(out: Report) {
+  io.with_stdout(add => for line in out.lines { add("{line}\n") })
 }
 
-fn find(shelf: Path, shelf_name: Str, chosen: [Text], options: Find) -> Exit {
-  found = listing.read_shelf(shelf)
-  staff = labels_file.load(shelf)
-  labels = chosen.map(name => staff.label_of(names.id(name)))
-  paths = catalog.narrow(Catalog(found, staff).folders, labels).flat_map(folder => {
-    folder.documents.map(document => {
-      "{shelf_name.trim_suffix("/")}/{listing.join_path(folder.path, document.name)}"
-    })
-  })
-
-  if options.null {
-    io.with_stdout(add => for path in paths { add(system.raw_name_bytes("{path}\0")) })
-  } else {
-    print(paths)
-  }
-
-  for problem in found.problems { warn("the answer is incomplete: {problem}") }
-  if found.problems.is_empty() { :done } else { :incomplete }
+fn print_paths(paths: [Text], options: Find) {
+  io.with_stdout(
+    add => for path in paths {
+      if options.null {
+        add(system.raw_name_bytes("{path}\0"))
+      } else {
+        add("{printf.replace_control_chars(path)}\n")
+      }
+    }
+  )
 }
 
-fn teach(shelf: Path, change: teaching.Change, spellings: [Text]) -> Exit {
-  print(teaching.teach(shelf, change, spellings))
-  :done
-}
-
-fn run(shelf: Path, shelf_name: Str, command: Command) -> Exit {
+fn run(top: Path, top_name: Str, command: Command, edit problems: List<Text>) {
   match command {
-    :find(chosen, options) => find(shelf, shelf_name, chosen, options)
-    :label(kind, spellings) => teach(shelf, :set_role(:kind(names.kind(kind))), spellings)
-    :ignore(spellings) => teach(shelf, :set_role(:ignored), spellings)
-    :unlabel(spellings) => teach(shelf, :set_role(none), spellings)
-    :join(name, others) => teach(shelf, :join, [name] + others)
-    :split(spellings) => teach(shelf, :split, spellings)
+    :survey => print(survey.survey(queries.open(top, edit problems)))
+    :find(spellings, options) => {
+      shelf = queries.open(top, edit problems)
+      print_paths(queries.find(shelf, queries.labels_named(shelf, spellings), top_name), options)
+    }
+    :label(kind, spellings) => print(teach(top, :set_role(:kind(names.kind(kind))), spellings))
+    :ignore(spellings) => print(teach(top, :set_role(:ignored), spellings))
+    :unlabel(spellings) => print(teach(top, :set_role(none), spellings))
+    :join(name, others) => print(teach(top, :join, [name] + others))
+    :split(spellings) => print(teach(top, :split, spellings))
   }
 }
 
 fn main() -> u8 {
   options = cli.read<Options>("shelf") catch e { return cli.report(e) }
-  exit = run(options.shelf.path(), options.shelf.text(), options.command) catch e {
+  var problems = List<Text>(), exit = Exit.done
+  run(options.shelf.path(), options.shelf.text(), options.command, edit problems) catch e {
     warn("{e}")
-    Exit.failed
+    exit = if e is queries.NotFound(_) { :not_found } else { :failed }
   }
 
+  // A name that wasn't found may be in the part that couldn't be read.
+  for problem in problems { warn("the answer is incomplete: {problem}") }
+  if not problems.is_empty() and exit is not :failed { exit = :incomplete }
   exit.code
 }

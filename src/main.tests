@@ -128,3 +128,75 @@ test "whatever fails, the labels are the old ones or the new ones" with scenario
     check_all_or_nothing("s join Huế Hue Huệ", reads: ["s find Huế"])
   })
 }
+
+// One volunteer starts with the province, one with the year and one with the topic.
+const hotline: List<Str> = [
+  "Hà Nội/Đất đai/sổ đỏ",
+  "Hà Nội/Lao động/sa thải",
+  "Huế/Đất đai/thu hồi",
+  "2023/Hà Nội/Hôn nhân/ly hôn",
+  "2024/Hue\u{302}\u{301}/Đất đai/bồi thường",
+  "Đất đai/Hà Nội/2024/tranh chấp",
+  "Đất đai/Cần Thơ/2023/giá đất",
+]
+
+fn with_hotline(more: [Str], scene: fn()) {
+  with_shelf(hotline + more, () => {
+    for example in ["tỉnh 'Hà Nội'", "'chủ đề' 'Đất đai'", "năm 2023"] {
+      _ = output("label {example}")
+    }
+
+    scene()
+  })
+}
+
+test "a survey sorts the names from one example of each kind" with scenarios {
+  with_hotline([], () => {
+    expect output("survey") == """
+      7 documents in 16 folders
+
+      chủ đề
+        Đất đai   5  staff label
+        Hôn nhân  1  inferred: sits in the same position as Đất đai
+        Lao động  1  inferred: sits beside Đất đai
+
+      năm
+        2023  2  staff label
+        2024  2  inferred: sits in the same position as 2023
+
+      tỉnh
+        Cần Thơ  1  inferred: sits beside Hà Nội
+        Hà Nội   4  staff label
+        Huế      2  inferred: sits in the same position as Hà Nội
+
+      """
+  })
+}
+
+test "staff's word replaces a guess until they take it back" with scenarios {
+  with_hotline([], () => {
+    before = output("survey")
+    _ = output("label khác 'Cần Thơ'")
+    expect output("survey").contains("khác\n  Cần Thơ  1  staff label\n")
+    _ = output("ignore 'Cần Thơ'")
+    expect output("survey").contains("Ignored\n  Cần Thơ  1\n")
+    _ = output("unlabel 'Cần Thơ'")
+    expect output("survey") == before
+  })
+}
+
+test "a label is shown as most folders spell it, or as the name that staff kept" with scenarios {
+  with_shelf(["a/HUẾ/x", "b/Huế/x", "c/Huế/x", "d/Ha Noi/x"], () => {
+    _ = output("label tỉnh huế")
+    _ = output("join 'Hà Nội' 'Ha Noi'")
+    expect output("survey").contains("tỉnh\n  Huế  3  staff label\n")
+    expect output("survey").contains("  Hà Nội  1  includes Ha Noi\n")
+  })
+}
+
+test "a name that no folder has is an error, and not an empty answer" with scenarios {
+  with_hotline([], () => {
+    expect run_command("s find Huế Thuế")
+      == CommandResult { exit_code: 1, stderr: "shelf: no folder is named Thuế\n" }
+  })
+}

@@ -1,4 +1,5 @@
 // Decides when two spellings are the same name.
+import text_search
 import unicode
 
 // What all the spellings of one name have in common. Only `id` makes one, so a raw spelling can't
@@ -16,3 +17,6 @@ pub type Kind { pub readonly text: Text }
 pub Kind is Equal
 
 pub fn kind(spelling: Str) -> Kind { Kind { text: unicode.name_key(spelling) } }
+
+// Sorts by letters first and accents second, so that Đà Nẵng doesn't come after Yên Bái.
+pub fn sort_key(spelling: Str) -> (Text, Text) { (text_search.fold(spelling), spelling) }

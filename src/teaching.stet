@@ -2,6 +2,7 @@
 import ./labels { Labels, Role }
 import ./labels_file
 import ./names
+import ./report { Report }
 
 pub type Change = set_role(Role?) | join | split
 
@@ -15,9 +16,11 @@ pub JoinRefused is Shown {
 }
 
 // Saves the change for all the names or for none, and returns a line on where each now stands.
-pub fn teach(shelf: Path, change: Change, spellings: [Text]) -> List<Text> {
+pub fn teach(shelf: Path, change: Change, spellings: [Text]) -> Report {
   staff = labels_file.change(shelf, saved => apply(edit saved, change, spellings))
-  spellings.map(spelling => describe(staff, names.id(spelling)))
+  var out = Report()
+  for spelling in spellings { out.add(describe(staff, names.id(spelling))) }
+  out
 }
 
 fn apply(edit staff: Labels, change: Change, spellings: [Text]) {

@@ -1,0 +1,39 @@
+// What the commands that only read have in common. Each reads the shelf afresh, so no answer is
+// stale.
+import ./catalog { Catalog }
+import ./labels_file
+import ./listing
+import ./names { Id }
+
+// A name that the user asked for and that isn't on the shelf.
+pub data NotFound { message: Text }
+
+pub NotFound is Shown {
+  fn text(self) -> Text { @message }
+}
+
+// Builds the catalog, and adds a message to `problems` for each part that couldn't be read.
+pub fn open(shelf: Path, edit problems: List<Text>) -> Catalog {
+  claim never uses files except [files.read]
+
+  found = listing.read_shelf(shelf)
+  problems.extend(found.problems)
+  Catalog(found, labels_file.load(shelf))
+}
+
+pub fn labels_named(shelf: Catalog, spellings: [Text]) -> List<Id> {
+  spellings.map(spelling => {
+    label = shelf.staff.label_of(names.id(spelling))
+    if not shelf.spellings.has(label) { fail NotFound { message: "no folder is named {spelling}" } }
+    label
+  })
+}
+
+// Returns the paths of the documents that have all the labels, starting from the folder `top`.
+pub fn find(shelf: Catalog, chosen: [Id], top: Str) -> List<Text> {
+  catalog.narrow(shelf.folders, chosen).flat_map(folder => {
+    folder.documents.map(document => {
+      "{top.trim_suffix("/")}/{listing.join_path(folder.path, document.name)}"
+    })
+  })
+}

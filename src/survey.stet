@@ -1,0 +1,46 @@
+// The `survey` command, which shows what each name was taken to be, and why.
+import ./catalog { Catalog }
+import ./names { Id }
+import ./report { Report }
+
+pub fn survey(shelf: Catalog) -> Report {
+  var out = Report()
+  counts = catalog.count_by_label(shelf.folders)
+  all = shelf.sorted(shelf.spellings.keys())
+  folders = (shelf.folders.size - 1).with_noun("folder", "folders")  // The top doesn't count.
+  out.add("{report.documents(catalog.count_documents(shelf.folders))} in {folders}")
+  if shelf.kinds().is_empty() {
+    out.add("No kinds yet. Give an example of each: shelf SHELF label KIND NAME")
+  }
+
+  for kind in shelf.kinds() {
+    out.section(kind.text, rows(shelf, counts, all.filter(label => shelf.kind_of(label) == kind)))
+  }
+
+  out.section(
+    "Ignored",
+    rows(shelf, counts, all.filter(label => shelf.standing(label) is :ignored)),
+  )
+  out.section(
+    "Not placed",
+    rows(shelf, counts, all.filter(label => shelf.standing(label) is :unplaced)),
+  )
+
+  out
+}
+
+fn rows(shelf: Catalog, counts: Map<Id, Int>, labels: [Id]) -> List<List<Text>> {
+  labels.map(label => [shelf.spellings[label], "{counts[label]}", remarks(shelf, label).join("; ")])
+}
+
+fn remarks(shelf: Catalog, label: Id) -> List<Text> {
+  reason: List<Text> = match shelf.standing(label) {
+    :labelled(_) => ["staff label"]
+    :inferred(guess) => ["inferred: {guess.clue.wording} {shelf.spellings[guess.witness]}"]
+    :ignored | :unplaced => []
+  }
+
+  reason + shelf.staff.joins.filter_map((joined, target) => {
+    if target == label { "includes {shelf.staff.spelling_of(joined)}" } else { none }
+  })
+}

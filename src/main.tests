@@ -200,3 +200,29 @@ test "a name that no folder has is an error, and not an empty answer" with scena
       == CommandResult { exit_code: 1, stderr: "shelf: no folder is named Thuế\n" }
   })
 }
+
+test "a path with two provinces is flagged and listed under both" with scenarios {
+  with_hotline(["Hà Nội/Huế/Đất đai/ranh giới"], () => {
+    expect output("survey").ends_with("""
+      Flagged, and listed under each name
+        Hà Nội/Huế/          0  ! tỉnh: Hà Nội + Huế
+        Hà Nội/Huế/Đất đai/  1  ! tỉnh: Hà Nội + Huế
+
+      """)
+
+    for chosen in ["'Hà Nội'", "Huế", "Huế 'Hà Nội'"] {
+      expect output("find {chosen}").contains("s/Hà Nội/Huế/Đất đai/ranh giới\n")
+    }
+  })
+}
+
+test "one province spelled twice isn't flagged, and nor are two ignored names" with scenarios {
+  with_shelf(["Huế/Hue\u{302}\u{301}/a", "Huế/Hue/b", "cũ/nháp/c"], () => {
+    _ = output("ignore cũ nháp")
+    _ = output("label tỉnh Huế Hue")
+    expect output("survey").ends_with("each name\n  Huế/Hue/  1  ! tỉnh: Huế + Hue\n")
+    _ = output("join Huế Hue")
+    expect not output("survey").contains("Flagged")
+    expect output("survey").contains("  Huế  2  staff label; includes Hue\n")
+  })
+}

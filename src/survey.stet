@@ -1,5 +1,6 @@
 // The `survey` command, which shows what each name was taken to be, and why.
 import ./catalog { Catalog }
+import ./flags
 import ./names { Id }
 import ./report { Report }
 
@@ -25,6 +26,10 @@ pub fn survey(shelf: Catalog) -> Report {
     "Not placed",
     rows(shelf, counts, all.filter(label => shelf.standing(label) is :unplaced)),
   )
+
+  out.section("Flagged, and listed under each name", shelf.folders.filter_map(folder => {
+    flags.flag(shelf, folder).map(flag => ["{folder.path}/", "{folder.documents.size}", flag])
+  }))
 
   out
 }

@@ -4,6 +4,7 @@ import io
 import printf
 import system
 import unicode
+import ./browse
 import ./names
 import ./queries
 import ./report { Report }
@@ -14,22 +15,28 @@ import ./teaching { teach }
 data Options { shelf: cli.File, command: Command }
 
 type Command =
-  | survey                           // show the kind of each folder name, and why
-  | find(names: List<Text>, Find)    // print the paths of the documents filed under all these names
+  | survey  // show the kind of each folder name, and why
+  | browse(names: List<Text>, Browse)  // narrow the catalog by these names, in any order
+  | find(names: List<Text>, Find)  // print the paths of the documents filed under all these names
   | label(kind: Name, names: Names)  // say that these folder names are of this kind
-  | ignore(names: Names)             // say that these names are of no kind
-  | unlabel(names: Names)            // leave these names to inference again
+  | ignore(names: Names)  // say that these names are of no kind
+  | unlabel(names: Names)  // leave these names to inference again
   | join(name: Name, others: Names)  // list the other names under the first
-  | split(names: Names)              // undo the joins of these names
+  | split(names: Names)  // undo the joins of these names
 
 type Name = Text where is_name(it), "can't be blank or have a slash"
 type Names = List<Name> where it.size > 0
+
+data Browse {
+  by: List<Text>,  // nest the documents by this kind; repeat it for each level
+}
 
 data Find {
   null: Bool,  // print each path's exact bytes and then a NUL, for xargs -0
 }
 
 Options is cli.Cli { shelf as "SHELF", command as "COMMAND" }
+Browse is cli.Cli { by as "--by KIND" }
 Find is cli.Cli { null as "-0 --null" }
 
 table Exit   | code: u8 {
@@ -64,6 +71,11 @@ fn print_paths(paths: [Text], options: Find) {
 fn run(top: Path, top_name: Str, command: Command, edit problems: List<Text>) {
   match command {
     :survey => print(survey.survey(queries.open(top, edit problems)))
+    :browse(spellings, options) => {
+      shelf = queries.open(top, edit problems)
+      chosen = queries.labels_named(shelf, spellings)
+      print(browse.browse(shelf, chosen, queries.kinds_named(shelf, options.by)))
+    }
     :find(spellings, options) => {
       shelf = queries.open(top, edit problems)
       print_paths(queries.find(shelf, queries.labels_named(shelf, spellings), top_name), options)

@@ -226,3 +226,46 @@ test "one province spelled twice isn't flagged, and nor are two ignored names" w
     expect output("survey").contains("  Huế  2  staff label; includes Hue\n")
   })
 }
+
+test "browsing shows the documents, and what else they can be narrowed by" with scenarios {
+  with_hotline(["2024/Cần Thơ/Huế/Lao động/lương"], () => {
+    expect output("browse 'Hà Nội' 'Đất đai'") == """
+      Hà Nội + Đất đai: 2 documents
+
+      Documents
+        Hà Nội/Đất đai/sổ đỏ
+        Đất đai/Hà Nội/2024/tranh chấp
+
+      Narrow by năm
+        2024      1
+        (no năm)  1
+
+      """
+
+    expect output("browse").starts_with("The whole shelf: 8 documents\n\nNarrow by chủ đề\n")
+    expect output("browse 2023 2024") == "2023 + 2024: 0 documents\n"
+  })
+}
+
+test "the shelf can be nested in any order, with a flagged path under both names" with scenarios {
+  with_hotline(["2024/Cần Thơ/Huế/Lao động/lương"], () => {
+    expect output("browse 'Lao động' --by NĂM --by tỉnh") == """
+      Lao động: 2 documents
+
+      2024 (1)
+        Cần Thơ (1)
+          2024/Cần Thơ/Huế/Lao động/lương  ! tỉnh: Cần Thơ + Huế
+        Huế (1)
+          2024/Cần Thơ/Huế/Lao động/lương  ! tỉnh: Cần Thơ + Huế
+      (no năm) (1)
+        Hà Nội (1)
+          Hà Nội/Lao động/sa thải
+
+      """
+
+    expect run_command("s browse --by tinh") == CommandResult {
+      exit_code: 1,
+      stderr: "shelf: no kind is named tinh. The kinds are chủ đề, năm, tỉnh\n",
+    }
+  })
+}

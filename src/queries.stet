@@ -3,7 +3,7 @@
 import ./catalog { Catalog }
 import ./labels_file
 import ./listing
-import ./names { Id }
+import ./names { Id, Kind }
 
 // A name that the user asked for and that isn't on the shelf.
 pub data NotFound { message: Text }
@@ -27,6 +27,22 @@ pub fn labels_named(shelf: Catalog, spellings: [Text]) -> List<Id> {
     if not shelf.spellings.has(label) { fail NotFound { message: "no folder is named {spelling}" } }
     label
   })
+}
+
+// A kind that's named twice counts once.
+pub fn kinds_named(shelf: Catalog, spellings: [Text]) -> List<Kind> {
+  known = shelf.kinds()
+  kinds = spellings.map(spelling => names.kind(spelling))
+  if kinds.first_where(kind => not known.has(kind)) is some(unknown) {
+    var message = "no kind is named {unknown.text}"
+    if not known.is_empty() {
+      message.add(". The kinds are {known.map(kind => kind.text).join(", ")}")
+    }
+
+    fail NotFound { message }
+  }
+
+  Set.of(kinds).keys()
 }
 
 // Returns the paths of the documents that have all the labels, starting from the folder `top`.

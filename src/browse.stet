@@ -1,0 +1,99 @@
+// The `browse` command, which narrows the catalog, and shows what's left in any order.
+import ./catalog { Catalog, Folder }
+import ./flags
+import ./listing
+import ./names { Id, Kind }
+import ./report { Report }
+
+// With an order, shows the documents as if everyone had nested their folders that way. Without one,
+// shows what else they could be narrowed by.
+pub fn browse(shelf: Catalog, chosen: [Id], order: [Kind]) -> Report {
+  var out = Report()
+  folders = catalog.narrow(shelf.folders, chosen).filter(folder => not folder.documents.is_empty())
+  out.add("{shelf.subject(chosen)}: {report.documents(catalog.count_documents(folders))}")
+  if folders.is_empty() { return out }
+
+  if not order.is_empty() {
+    out.add("")
+    add_tree(edit out, shelf, folders, order, "")
+    return out
+  }
+
+  if not chosen.is_empty() {
+    out.heading("Documents")
+    add_documents(edit out, shelf, folders, "  ")
+  }
+
+  for kind in shelf.kinds() {
+    groups = group_by_kind(shelf, folders, kind)
+    choices = in_order(shelf, groups.keys())
+      .filter(label => { not (label is some(known) and chosen.has(known)) })
+
+    if choices.all(label => label is none) { continue }
+    out.section("Narrow by {kind.text}", choices.map(label => {
+      [title(shelf, kind, label), "{catalog.count_documents(groups[label])}"]
+    }))
+  }
+
+  out
+}
+
+// Lists each folder under every label of this kind that its path names, or else under none.
+fn group_by_kind(shelf: Catalog, folders: [Folder], kind: Kind) -> Map<Id?, List<Folder>> {
+  var groups = Map<Id?, List<Folder>>()
+  for folder in folders {
+    for label in headings(shelf, folder, kind) { groups.get_or_insert(label, []).push(folder) }
+  }
+
+  groups
+}
+
+// Returns the headings that a folder goes under when the shelf is grouped by this kind.
+fn headings(shelf: Catalog, folder: Folder, kind: Kind) -> Set<Id?> {
+  // A path with two provinces is listed under both, and under no other.
+  claim every label: Id {
+    result.has(label) == (folder.labels.has(label) and shelf.kind_of(label) == kind)
+  }
+
+  // No document drops out for lack of a province.
+  claim result.has(none) == every label in folder.labels { shelf.kind_of(label) != kind }
+
+  var found = Set<Id?>()
+  for label in folder.labels {
+    if shelf.kind_of(label) == kind { found.add(label) }
+  }
+
+  if found.is_empty() { found.add(none) }
+  found
+}
+
+fn in_order(shelf: Catalog, labels: [Id?]) -> List<Id?> {
+  var ordered: List<Id?> = shelf.sorted(labels.filter_map(label => label)).map(label => some(label))
+  if labels.has(none) { ordered.push(none) }
+  ordered
+}
+
+fn title(shelf: Catalog, kind: Kind, label: Id?) -> Text {
+  if label is some(known) { shelf.spellings[known] } else { "(no {kind.text})" }
+}
+
+fn add_tree(edit out: Report, shelf: Catalog, folders: [Folder], order: [Kind], indent: Str) {
+  kind = order.first() else return add_documents(edit out, shelf, folders, indent)
+  groups = group_by_kind(shelf, folders, kind)
+  for label in in_order(shelf, groups.keys()) {
+    out.add("{indent}{title(shelf, kind, label)} ({catalog.count_documents(groups[label])})")
+    add_tree(edit out, shelf, groups[label], order[1..], "{indent}  ")
+  }
+}
+
+fn add_documents(edit out: Report, shelf: Catalog, folders: [Folder], indent: Str) {
+  for folder in folders {
+    flag = flags.flag(shelf, folder)
+    for document in folder.documents {
+      var line = "{indent}{listing.join_path(folder.path, document.name)}"
+      if document.is_link { line.add("  (link)") }
+      if flag is some(remark) { line.add("  {remark}") }
+      out.add(line)
+    }
+  }
+}

@@ -8,6 +8,7 @@ import ./browse
 import ./names
 import ./queries
 import ./report { Report }
+import ./scattered
 import ./survey
 import ./teaching { teach }
 
@@ -18,6 +19,7 @@ type Command =
   | survey  // show the kind of each folder name, and why
   | browse(names: List<Text>, Browse)  // narrow the catalog by these names, in any order
   | find(names: List<Text>, Find)  // print the paths of the documents filed under all these names
+  | scattered(names: List<Text>)  // show the branches that a subject is spread over
   | label(kind: Name, names: Names)  // say that these folder names are of this kind
   | ignore(names: Names)  // say that these names are of no kind
   | unlabel(names: Names)  // leave these names to inference again
@@ -79,6 +81,10 @@ fn run(top: Path, top_name: Str, command: Command, edit problems: List<Text>) {
     :find(spellings, options) => {
       shelf = queries.open(top, edit problems)
       print_paths(queries.find(shelf, queries.labels_named(shelf, spellings), top_name), options)
+    }
+    :scattered(spellings) => {
+      shelf = queries.open(top, edit problems)
+      print(scattered.scattered(shelf, queries.labels_named(shelf, spellings)))
     }
     :label(kind, spellings) => print(teach(top, :set_role(:kind(names.kind(kind))), spellings))
     :ignore(spellings) => print(teach(top, :set_role(:ignored), spellings))

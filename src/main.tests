@@ -269,3 +269,43 @@ test "the shelf can be nested in any order, with a flagged path under both names
     }
   })
 }
+
+test "a subject's branches are shown with the order that each was filed in" with scenarios {
+  with_hotline([], () => {
+    expect output("scattered 'Đất đai'") == """
+      Đất đai: 5 documents in 4 branches
+        2024/Hue\u{302}\u{301}/Đất đai/  1  năm > tỉnh > chủ đề
+        Huế/Đất đai/       1  tỉnh > chủ đề
+        Hà Nội/Đất đai/    1  tỉnh > chủ đề
+        Đất đai/           2  chủ đề
+
+      """
+
+    expect output("scattered 'Hà Nội' 'Đất đai'") == """
+      Hà Nội + Đất đai: 2 documents in 2 branches
+        Hà Nội/Đất đai/  1  tỉnh > chủ đề
+        Đất đai/Hà Nội/  1  chủ đề > tỉnh
+
+      """
+
+    expect output("scattered 2023 2024") == "2023 + 2024: 0 documents in 0 branches\n"
+  })
+}
+
+test "with no subject, the labels that have several branches are listed" with scenarios {
+  with_hotline([], () => {
+    expect output("scattered") == """
+      chủ đề
+        Đất đai  4 branches  5 documents
+
+      năm
+        2023  2 branches  2 documents
+        2024  2 branches  2 documents
+
+      tỉnh
+        Hà Nội  3 branches  4 documents
+        Huế     2 branches  2 documents
+
+      """
+  })
+}

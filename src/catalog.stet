@@ -85,9 +85,11 @@ pub fn Catalog.sorted(self, labels: [Id]) -> List<Id> {
   keyed.sorted_by(((key, _)) => (key.0[..], key.1[..])).map(((_, label)) => label)
 }
 
+pub fn Catalog.spelled(self, labels: [Id]) -> List<Text> { labels.map(label => @spellings[label]) }
+
 pub fn Catalog.subject(self, chosen: [Id]) -> Text {
   if chosen.is_empty() { return "The whole shelf" }
-  chosen.map(label => @spellings[label]).join(" + ")
+  @spelled(chosen).join(" + ")
 }
 
 // Returns the folders whose paths name all the chosen labels.

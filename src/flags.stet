@@ -23,7 +23,7 @@ pub fn flag(shelf: Catalog, folder: Folder) -> Text? {
   if clashing.is_empty() { return none }
   parts = clashing.group_by(label => shelf.kind_of(label)).map((kind, labels) => {
     name = kind?.text else panic("a label that clashes has a kind")
-    "{name}: {labels.map(label => shelf.spellings[label]).join(" + ")}"
+    "{name}: {shelf.spelled(labels).join(" + ")}"
   })
 
   "! {parts.join("; ")}"

@@ -309,3 +309,21 @@ test "with no subject, the labels that have several branches are listed" with sc
       """
   })
 }
+
+test "names that look alike are pointed out, but not merged" with scenarios {
+  with_shelf(["Đà Nẵng/a", "da-nang/b", "Ðà Nẵng/c", "Huế/d"], () => {
+    expect output("survey").ends_with("unless you join them\n  Ðà Nẵng, Đà Nẵng, da-nang\n")
+    expect output("find 'Đà Nẵng'") == "s/Đà Nẵng/a\n"
+    _ = output("join 'Đà Nẵng' da-nang 'Ðà Nẵng'")
+    expect not output("survey").contains("Spelled alike")
+  })
+}
+
+test "a name typed without its accents gets a suggestion" with scenarios {
+  with_shelf(["Huế/a", "Huệ/b"], () => {
+    hint = "no folder is named Hue. Did you mean Huế or Huệ?\n"
+    expect run_command("s browse Hue") == CommandResult { exit_code: 1, stderr: "shelf: {hint}" }
+    _ = output("label tỉnh Hue")
+    expect output("survey").ends_with("Staff labels that match nothing\n  {hint}")
+  })
+}

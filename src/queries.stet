@@ -1,6 +1,7 @@
 // What the commands that only read have in common. Each reads the shelf afresh, so no answer is
 // stale.
 import ./catalog { Catalog }
+import ./hints
 import ./labels_file
 import ./listing
 import ./names { Id, Kind }
@@ -24,7 +25,10 @@ pub fn open(shelf: Path, edit problems: List<Text>) -> Catalog {
 pub fn labels_named(shelf: Catalog, spellings: [Text]) -> List<Id> {
   spellings.map(spelling => {
     label = shelf.staff.label_of(names.id(spelling))
-    if not shelf.spellings.has(label) { fail NotFound { message: "no folder is named {spelling}" } }
+    if not shelf.spellings.has(label) {
+      fail NotFound { message: hints.no_such_name(shelf, spelling) }
+    }
+
     label
   })
 }

@@ -1,6 +1,7 @@
 // The `survey` command, which shows what each name was taken to be, and why.
 import ./catalog { Catalog }
 import ./flags
+import ./hints
 import ./names { Id }
 import ./report { Report }
 
@@ -27,6 +28,12 @@ pub fn survey(shelf: Catalog) -> Report {
     rows(shelf, counts, all.filter(label => shelf.standing(label) is :unplaced)),
   )
 
+  out.section(
+    "Spelled alike, and kept apart unless you join them",
+    hints.lookalikes(shelf).map(group => [shelf.spelled(group).join(", ")]),
+  )
+
+  out.section("Staff labels that match nothing", hints.unused_labels(shelf).map(remark => [remark]))
   out.section("Flagged, and listed under each name", shelf.folders.filter_map(folder => {
     flags.flag(shelf, folder).map(flag => ["{folder.path}/", "{folder.documents.size}", flag])
   }))

@@ -1,0 +1,29 @@
+// Suggestions for staff. Nothing here changes the catalog.
+import text_search
+import ./catalog { Catalog }
+import ./names { Id }
+
+// Drops accents and word breaks, so that "Hà Nội", "HaNoi" and "ha-noi" are alike.
+fn skeleton(spelling: Str) -> Text {
+  text_search.fold(spelling).replace(" ", "").replace("-", "").replace("_", "")
+}
+
+// Returns each set of labels that differ only in accents or word breaks.
+pub fn lookalikes(shelf: Catalog) -> List<List<Id>> {
+  alike = shelf.sorted(shelf.spellings.keys()).group_by(label => skeleton(shelf.spellings[label]))
+  alike.values().filter(group => group.size > 1)
+}
+
+pub fn no_such_name(shelf: Catalog, spelling: Str) -> Text {
+  wanted = skeleton(spelling)
+  alike = shelf.spellings.values().filter(other => skeleton(other) == wanted)
+  if alike.is_empty() { return "no folder is named {spelling}" }
+  "no folder is named {spelling}. Did you mean {alike.sorted().join(" or ")}?"
+}
+
+// Returns a remark on each name that staff gave a role, but that's on no folder, as after a typo.
+pub fn unused_labels(shelf: Catalog) -> List<Text> {
+  unused =
+    shelf.staff.roles.keys().filter(name => not shelf.spellings.has(shelf.staff.label_of(name)))
+  unused.map(name => no_such_name(shelf, shelf.staff.spelling_of(name)))
+}

@@ -29,7 +29,8 @@ type Circle =
   // Places whose paths are the same once each known name is replaced by its kind.
   | cousins(pattern: Int)
   | level(depth: Int)
-  | inside(parent_kind: KindNumber)
+  // Places directly inside one kind, wherever that is. Those that end a path are kept apart.
+  | inside(parent_kind: KindNumber, ends_path: Bool)
 
 type PatternStep = known(KindNumber) | unknown(NameNumber)
 
@@ -148,7 +149,10 @@ fn Round.is_taken(self, kind: KindNumber, place: PlaceNumber) -> Bool {
 }
 
 fn Round.widest_circle(self, place: Place) -> Circle {
-  if place.parent is some(parent) and @kinds[parent] is some(kind) { return :inside(kind) }
+  if place.parent is some(parent) and @kinds[parent] is some(kind) {
+    return :inside(kind, place.children.is_empty())
+  }
+
   :siblings(place.parent)
 }
 

@@ -46,6 +46,10 @@ test "a province filed inside another is still a province, and so is the outer o
   expect guessed(paths, examples) == "p2=p p3=p t2=t"
 }
 
+test "a last folder doesn't become a province just because its path lacks one" {
+  expect guessed("y1/p1/t1 t1/y1/case7 t1/y1/case8", examples) == ""
+}
+
 test "a tie is left open" { expect guessed("a/p1 a/x b/t1 b/x", examples) == "" }
 
 test "one stray place doesn't outweigh the others" {

@@ -327,3 +327,67 @@ test "a name typed without its accents gets a suggestion" with scenarios {
     expect output("survey").ends_with("Staff labels that match nothing\n  {hint}")
   })
 }
+
+// The model knows which spellings are one name from this table, and not from the program.
+table Word   | spelling: Str       | same_as: Str {
+  composed   | "Huế"               | "Huế"
+  decomposed | "Hue\u{302}\u{301}" | "Huế"
+  dotted     | "Huệ"               | "Huệ"
+  bare       | "Hue"               | "Hue"
+  tax        | "Thuế"              | "Thuế"
+}
+
+// Staff join Hue to Huế, and say that Huế and Huệ are provinces and Thuế is a topic.
+fn Word.label(self) -> Str {
+  if self is :bare { "Huế" } else { @same_as }
+}
+
+type FewPaths = List<List<Word>> where it.size <= 6 and it.all(path => path.size <= 4)
+
+test "every way of browsing matches a simple model" (more: FewPaths, first: Word, second: Word)
+    with scenarios {
+  paths: List<List<Word>> = more + [[first], [second]]
+  files =
+    List.filled_by(paths.size, i => paths[i].map(word => "{word.spelling}/").join("") + "{i}.txt")
+  with_shelf(files.map(file => file[..]), () => {
+    for command in ["join Huế Hue", "label tỉnh Huế Huệ", "label topic Thuế"] {
+      _ = output(command)
+    }
+
+    found = output("find {first.spelling} {second.spelling}").lines().map(line => copy line[2..])
+    tree = output("browse --by tỉnh").lines().map(line => copy line)
+    var expected = List<Text>(), branches = Set<Text>()
+    for i, path in paths {
+      labels = path.map(word => word.label())
+      if labels.has(first.label()) and labels.has(second.label()) {
+        expected.push(files[i])
+        depth = 1 + max(labels.find(first.label()) else 0, labels.find(second.label()) else 0)
+        branches.add(path[..depth].map(word => word.spelling).join("/"))
+      }
+
+      provinces = ["Huế", "Huệ"].filter(province => labels.has(province))
+      expect listings(tree, files[i]) == match provinces {
+        [] => ["(no"]
+        [only] => [copy only]
+        else => ["Huế!", "Huệ!"]
+      }
+    }
+
+    expect found.sorted() == expected.sorted()
+    rows = output("scattered {first.spelling} {second.spelling}")
+    expect rows.lines()[1..].map(row => copy row.cut_last('/').0.trim()).sorted()
+      == branches.keys().sorted()
+  })
+}
+
+// Returns the first word of each heading that the file is under, with a ! if it's flagged there.
+fn listings(tree: [Text], file: Str) -> List<Text> {
+  var heading = "", found = List<Text>()
+  for line in tree {
+    if not line.starts_with(" ") { heading = line.cut(' ').0 }
+    if line == "  {file}" { found.push(heading) }
+    if line.starts_with("  {file}  ! tỉnh: ") { found.push("{heading}!") }
+  }
+
+  found
+}

@@ -105,6 +105,17 @@ pub fn narrow(folders: [Folder], chosen: [Id]) -> List<Folder> {
   folders.filter(folder => chosen.all(label => folder.labels.has(label)))
 }
 
+// Narrowing by one choice and then another gives the same folders in either order.
+pub proof fn order_of_choices_is_ignored(
+  folders: [Folder],
+  first: [Id],
+  second: [Id],
+  folder: Folder,
+) {
+  claim narrow(narrow(folders, first), second).has(folder)
+    == narrow(narrow(folders, second), first).has(folder)
+}
+
 pub fn count_documents(folders: [Folder]) -> Int { folders.sum(folder => folder.documents.size) }
 
 // Counts the documents under each label. A path that has a label twice counts once.

@@ -63,6 +63,17 @@ fn add_folder(edit branches: Map<Text, Branch>, folder: Folder, subject: [Id]) {
 
 // Returns how many of the path's names it takes to name the whole subject.
 fn branch_depth(path: [Id], subject: [Id]) -> Int? {
+  claim (result is not none) == every label in subject { path.has(label) }
+
+  // The branch names the whole subject, and the folder above it doesn't.
+  claim if result is some(needed) {
+    0 <= needed <= path.size and every label in subject { path[..needed].has(label) }
+  }
+
+  claim if result is some(needed) and needed > 0 {
+    any label in subject { not path[..needed - 1].has(label) }
+  }
+
   var depth = 0
   for label in subject { depth = max(depth, (try path.find(label)) + 1) }
   depth

@@ -19,3 +19,22 @@
 6. A saved label is never lost to a crash, or to a colleague who saves at the same time.
 7. If part of the shelf can't be read, the program says so, and doesn't pass off the rest as the
    whole.
+
+## Other rules
+- A document is a regular file or a symbolic link. A link is listed where it's filed, marked in
+  `browse`, and never followed, even to a folder. The shelf itself may be a link.
+- Pipes, sockets, devices and anything whose name starts with a dot are left out.
+- Only folder names are labels. File names aren't. Empty folders count as evidence.
+- A name has one kind across the whole shelf.
+- `Hòa` and `Hoà` have the accent on different letters, so they stay apart until they're joined.
+- A kind's name is matched as a folder's is, and shown in lower case.
+- A label is shown as most of its folders spell it. Joined names are shown as the first one given
+  to `join`.
+- Names that staff labelled differently can't be joined. If only one has a label, both get it.
+- A name that's split off goes back to the label that it was itself given, if any. The name that it
+  was listed under keeps its label. Splitting that name frees all the names under it.
+- Staff may label a name that no folder has yet. The survey lists such labels.
+- Choosing two provinces finds the paths that name both, and not those that name either.
+- Two folders whose names differ only in spelling are two branches in `scattered`.
+- Control characters and bytes that aren't UTF-8 are printed as U+FFFD, except by `find -0`.
+- A damaged labels file stops every command, and is never overwritten.

@@ -38,3 +38,5 @@
 - Two folders whose names differ only in spelling are two branches in `scattered`.
 - Control characters and bytes that aren't UTF-8 are printed as U+FFFD, except by `find -0`.
 - A damaged labels file stops every command, and is never overwritten.
+- A hand-edited labels file may have joins that form a chain or a cycle, or lead to a name with no
+  entry. They're read as `join` commands, and if one would override a label, the file is damaged.

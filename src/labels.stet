@@ -78,6 +78,10 @@ pub fn Labels.join(edit self, name: Id, other: Id) {
     if (old self).role_of(each) is some(role) { @role_of(each) == role }
   }
 
+  claim every each: Id {
+    if (old @roles).get(each) is some(own) { @roles.get(each) == own }
+  }
+
   kept = @label_of(name)
   absorbed = @label_of(other)
   if kept == absorbed { return }
@@ -91,6 +95,13 @@ pub fn Labels.join(edit self, name: Id, other: Id) {
   }
 
   @joins[absorbed] = kept
+}
+
+// Puts back the joins that were saved. Unlike `join`, it passes no role on.
+pub fn Labels.restore_joins(edit self, take joins: Map<Id, Id>) {
+  proved require every _, target in joins { not joins.has(target) }
+
+  @joins = joins
 }
 
 // Makes the name a label by itself. If others are listed under it, each of them becomes one too.

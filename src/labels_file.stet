@@ -53,29 +53,84 @@ fn encode(staff: Labels) -> List<u8> {
 
 fn decode(contents: [u8]) -> Labels {
   saved = json.decode_saved<Saved>(contents) catch e { fail Damaged { reason: "{e}" } }
-  var staff = Labels(), seen = Set<Id>()
+  var staff = read_roles(saved.names), joins = Map<Id, Id>()
   for entry in saved.names {
-    name = staff.spell(entry.name)
-    if not seen.add(name) { fail Damaged { reason: "{entry.name} is in it twice" } }
-    if entry.joined_to is some(spelling) {
-      target = staff.spell(spelling)
-      staff.join(target, name) catch _ { panic("no name has a role yet, so none can conflict") }
-    }
+    if entry.joined_to is some(spelling) { joins[names.id(entry.name)] = staff.spell(spelling) }
   }
 
-  // A joined name's role also goes to its label, so the labels' own roles have to come last.
-  for entry in saved.names.sorted_by(each => each.joined_to is none) {
-    staff.set_role(names.id(entry.name), entry.role())
+  add_joins(edit staff, joins, Set.of(saved.names.map(entry => names.id(entry.name))))
+  staff
+}
+
+// Gives each name the role in its own entry, and joins none.
+fn read_roles(entries: [Entry]) -> Labels {
+  claim if succeeds {
+    result.joins.is_empty()
+      and every entry in entries { result.roles.get(names.id(entry.name)) == entry.role() }
+  }
+
+  var staff = Labels(), seen = Set<Id>()
+  for at, entry in entries {
+    invariant staff.joins.is_empty()
+    invariant every done in entries[..at] {
+      seen.has(names.id(done.name)) and staff.roles.get(names.id(done.name)) == done.role()
+    }
+
+    name = staff.spell(entry.name)
+    if not seen.add(name) { fail Damaged { reason: "{entry.name} is in it twice" } }
+    if entry.ignored and entry.kind is not none {
+      fail Damaged { reason: "{entry.name} is ignored, but has a kind" }
+    }
+
+    staff.set_role(name, entry.role())
   }
 
   staff
 }
 
-fn Entry.role(self) -> Role? {
-  kind = @kind else return if @ignored { :ignored } else { none }
-  if @ignored {
-    fail Damaged { reason: "{@name} is ignored, but has a kind" }
+// A join that `encode` could have written is restored as it is. Any other was made by hand, so it's
+// done as the `join` command would do it, and can't override a role.
+fn add_joins(edit staff: Labels, joins: Map<Id, Id>, listed: Set<Id>) {
+  claim if succeeds {
+    every name, target in joins { staff.label_of(name) == staff.label_of(target) }
   }
 
-  :kind(names.kind(kind))
+  // Every name keeps its own role. That role counts too, unless the name is simply listed under
+  // another entry, as it is after staff join it and then relabel the other name.
+  claim every name: Id {
+    if (old staff).roles.get(name) is some(role) {
+      staff.roles.get(name) == role
+        and (staff.role_of(name) == role or simple_joins(joins, listed).has(name))
+    }
+  }
+
+  staff.restore_joins(simple_joins(joins, listed))
+  for name, target in joins {
+    staff.join(target, name) catch _ {
+      pair = "{staff.spelling_of(name)} to {staff.spelling_of(target)}"
+      fail Damaged { reason: "joining {pair} would override a staff label" }
+    }
+  }
+}
+
+// Returns the joins that aren't part of a chain or a cycle, and that lead to a listed name.
+fn simple_joins(joins: Map<Id, Id>, listed: Set<Id>) -> Map<Id, Id> {
+  claim every name, target in result {
+    joins.get(name) == target
+      and listed.has(target)
+      and not joins.has(target)
+      and not joins.values().has(name)
+  }
+
+  targets = Set.of(joins.values())
+  var simple = copy joins
+  simple.retain((name, target) => {
+    listed.has(target) and not joins.has(target) and not targets.has(name)
+  })
+
+  simple
+}
+
+fn Entry.role(self) -> Role? {
+  if @kind is some(kind) { :kind(names.kind(kind)) } else if @ignored { :ignored } else { none }
 }

@@ -38,3 +38,77 @@ test "a file that's damaged or contradicts itself is refused" {
 
   expect decode(contents) fails Damaged { .. }
 }
+
+// Reads a file whose entries are given as words. In "a=x>b", a is of kind x and is joined to b.
+fn edited(words: Str) -> Labels {
+  entries = words.words().map(word => {
+    (own, joined_to) = word.cut('>')
+    (name, kind) = own.cut('=')
+    Entry { name, kind, joined_to }
+  })
+
+  decode(json.encode(Saved { names: entries }))
+}
+
+fn kind_named(staff: Labels, name: Str) -> Text? {
+  if staff.role_of(names.id(name)) is some(:kind(kind)) { kind.text } else { none }
+}
+
+test "a label survives a chain, a cycle, and a join to a name with no entry" {
+  staff = edited(
+    each(
+      "a=x>b b>c c",
+      "c b>c a=x>b",
+      "a>b b=x>c c",
+      "a=x>b b>c",
+      "a=x>b b>c c>a",
+      "a=x>a b>a c>a",
+      "a=x>c b>c",
+      "b>c a=x>c",
+    )
+  )
+
+  for name in ["a", "b", "c"] {
+    expect kind_named(staff, name) == "x"
+    expect staff.label_of(names.id(name)) == staff.label_of(names.id("a"))
+  }
+}
+
+test "such joins are refused if they would override a label" {
+  words = each("a=x>b b>c c=y", "a=x>b b=y>c c", "a=x>b b=y>a", "a=x>c b=y>c")
+  expect edited(words) fails Damaged { .. }
+}
+
+// The name d never has an entry.
+const endings: List<Text> = ["", "=x", "=y"].flat_map(kind => {
+  ["", ">a", ">b", ">c", ">d"].map(target => "{kind}{target}")
+})
+
+test "every file of three entries is read with all its labels and joins, or has two kinds" {
+  set_time_limit(120s)
+  for a in endings {
+    for b in endings {
+      for c in endings { check_edited("a{a} b{b} c{c}") }
+    }
+  }
+}
+
+fn check_edited(words: Str) {
+  staff = edited(words) catch _ {
+    expect words.contains("=x") and words.contains("=y")
+    return
+  }
+
+  for word in words.words() {
+    (own, target) = word.cut('>')
+    (spelling, kind) = own.cut('=')
+    name = names.id(spelling)
+    if kind is some(given) { expect staff.roles.get(name) == :kind(names.kind(given)) }
+    if target is some(other) {
+      expect staff.label_of(name) == staff.label_of(names.id(other))
+    }
+  }
+
+  saved_again = decode(encode(staff))
+  expect saved_again.roles == staff.roles and saved_again.joins == staff.joins
+}

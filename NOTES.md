@@ -32,7 +32,8 @@
   to `join`.
 - Names that staff labelled differently can't be joined. If only one has a label, both get it.
 - A name that's split off goes back to the label that it was itself given, if any. The name that it
-  was listed under keeps its label. Splitting that name frees all the names under it.
+  was listed under keeps its label. Splitting that name frees all the names under it. Until
+  then, the survey mentions a joined name's own label if it isn't the one that counts.
 - Staff may label a name that no folder has yet. The survey lists such labels.
 - Choosing two provinces finds the paths that name both, and not those that name either.
 - Two folders whose names differ only in spelling are two branches in `scattered`.

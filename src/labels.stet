@@ -4,6 +4,14 @@ import ./names { Id, Kind }
 
 pub type Role = kind(Kind) | ignored
 
+pub fn role_text(role: Role?) -> Text {
+  match role {
+    some(:kind(kind)) => "labelled {kind.text}"
+    some(:ignored) => "ignored"
+    none => "unlabelled"
+  }
+}
+
 // A name that's joined to another takes that one's role. Its own role is kept, and counts again if
 // it's split off.
 pub type Labels {

@@ -100,6 +100,33 @@ test "a damaged labels file is reported and left as it is" with scenarios {
   })
 }
 
+test "hand-edited joins that would override a label stop every command" with scenarios {
+  with_shelf(["Huế/a"], () => {
+    cycle = `{"names": [{"name": "Huế", "kind": "tỉnh", "joined_to": "Huệ"},`
+      + `{"name": "Huệ", "ignored": true, "joined_to": "Huế"}]}`
+    write_file("s/.shelf-labels.json", cycle)
+    expect run_command(each("s survey", "s label năm 2023")) == CommandResult {
+      exit_code: 2,
+      stderr: "shelf: .shelf-labels.json is damaged: "
+        + "joining Huế to Huệ would override a staff label\n",
+    }
+
+    expect read_file("s/.shelf-labels.json") == cycle
+  })
+}
+
+test "the survey shows a joined name's own label while another one counts" with scenarios {
+  with_shelf(["Huế/a"], () => {
+    write_file(
+      "s/.shelf-labels.json",
+      `{"names": [{"name": "Hue", "kind": "tỉnh", "joined_to": "Huế"}, {"name": "Huế"}]}`,
+    )
+
+    expect output("survey").ends_with("  Huế  1  includes Hue (labelled tỉnh if it's split off)\n")
+    expect output("split Hue") == "Hue: labelled tỉnh\n"
+  })
+}
+
 test "a name that no folder could have is refused" with scenarios {
   with_shelf(["a"], () => {
     expect run_command(each("s label tỉnh a/b", "s label ' ' a", "s label tỉnh")).exit_code == 2

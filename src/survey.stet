@@ -2,6 +2,7 @@
 import ./catalog { Catalog }
 import ./flags
 import ./hints
+import ./labels { Labels, role_text }
 import ./names { Id }
 import ./report { Report }
 
@@ -53,6 +54,14 @@ fn remarks(shelf: Catalog, label: Id) -> List<Text> {
   }
 
   reason + shelf.staff.joins.filter_map((joined, target) => {
-    if target == label { "includes {shelf.staff.spelling_of(joined)}" } else { none }
+    if target == label { joined_remark(shelf.staff, joined) } else { none }
   })
+}
+
+// A joined name's own role may differ from the one that it has now, and that mustn't be hidden.
+fn joined_remark(staff: Labels, joined: Id) -> Text {
+  own = staff.roles.get(joined)
+  remark = "includes {staff.spelling_of(joined)}"
+  if own is none or own == staff.role_of(joined) { return remark }
+  "{remark} ({role_text(own)} if it's split off)"
 }

@@ -1,5 +1,5 @@
 // The commands with which staff say what names mean.
-import ./labels { Labels, Role }
+import ./labels { Labels, Role, role_text }
 import ./labels_file
 import ./names
 import ./report { Report }
@@ -40,12 +40,4 @@ fn describe(staff: Labels, name: names.Id) -> Text {
   role = role_text(staff.role_of(name))
   target = staff.joins.get(name) else return "{staff.spelling_of(name)}: {role}"
   "{staff.spelling_of(name)}: {role}, listed under {staff.spelling_of(target)}"
-}
-
-fn role_text(role: Role?) -> Text {
-  match role {
-    some(:kind(kind)) => "labelled {kind.text}"
-    some(:ignored) => "ignored"
-    none => "unlabelled"
-  }
 }

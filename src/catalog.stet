@@ -17,11 +17,24 @@ pub type Catalog {
   // This is private so that no other module can take a guess over staff's word.
   guesses: Map<Id, Guess>,
 }
+  claim @folders.all_distinct(folder => folder.path)
+  // A folder's labels are the names in its own path, after staff's joins.
+  claim every folder in @folders {
+    folder.labels == listing.names_in(folder.path).map(name => @staff.label_of(names.id(name)))
+  }
 
 // What a label is, and on whose word.
 pub type Standing = labelled(Kind) | ignored | inferred(Guess) | unplaced
 
 pub fn Catalog.new(found: Listing, take staff: Labels) -> Catalog {
+  claim identical(result.staff, old staff)
+
+  // It has every folder that was found, with all of its documents, and nothing else.
+  claim result.folders.size == found.folders.size
+  claim every at, entry in found.folders.entry_list() {
+    result.folders[at].path == entry.key and result.folders[at].documents == entry.value
+  }
+
   folders = found.folders.map((path, documents) => Folder {
     path,
     labels: listing.names_in(path).map(name => staff.label_of(names.id(name))),

@@ -39,17 +39,32 @@ fn Listing.add(edit self, entry: file_trees.WalkEntry) {
 }
 
 pub fn Listing.add_document(edit self, path: Str, is_link: Bool) {
+  // The document goes in its own folder, and displaces nothing.
+  claim @folders.get(split_path(path).0)
+    == ((old @folders).get(split_path(path).0) else [])
+      + [Document { name: split_path(path).1, is_link }]
+  claim every other: Text {
+    other == split_path(path).0 or @folders.get(other) == (old @folders).get(other)
+  }
+
   (folder, name) = split_path(path)
   @folders.get_or_insert(folder, []).push(Document { name, is_link })
 }
 
 // Returns the folder that holds the path, and its last name.
 pub fn split_path(path: Str) -> (Str, Str) {
+  claim not result.1.has('/')
+  claim path.starts_with("/") or join_path(result.0, result.1) == path
+
   (before, after) = path.cut_last('/')
   if after is some(name) { (before, name) } else { ("", path) }
 }
 
 pub fn names_in(path: Str) -> List<Str> {
+  claim result.join("/") == path
+  claim every name in result { not name.has('/') }
+  claim result.is_empty() == path.is_empty()
+
   if path.is_empty() { [] } else { path.split('/').list() }
 }
 

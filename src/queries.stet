@@ -23,6 +23,14 @@ pub fn open(shelf: Path, edit problems: List<Text>) -> Catalog {
 }
 
 pub fn labels_named(shelf: Catalog, spellings: [Text]) -> List<Id> {
+  // A name that's typed becomes a label just as a folder's name does.
+  claim if succeeds {
+    result == spellings.map(each => shelf.staff.label_of(names.id(each)))
+  }
+
+  claim succeeds
+    == every each in spellings { shelf.spellings.has(shelf.staff.label_of(names.id(each))) }
+
   spellings.map(spelling => {
     label = shelf.staff.label_of(names.id(spelling))
     if not shelf.spellings.has(label) {

@@ -40,12 +40,46 @@ pub fn browse(shelf: Catalog, chosen: [Id], order: [Kind]) -> Report {
 
 // Lists each folder under every label of this kind that its path names, or else under none.
 fn group_by_kind(shelf: Catalog, folders: [Folder], kind: Kind) -> Map<Id?, List<Folder>> {
+  claim every heading: Id? {
+    (result.get(heading) else [])
+      == folders.filter(folder => goes_under(shelf, folder, kind, heading))
+  }
+
+  claim every _, group in result { not group.is_empty() }
+
+  // Grouping never hides a folder.
+  claim every folder in folders {
+    any _, group in result { group.has(folder) }
+  }
+
   var groups = Map<Id?, List<Folder>>()
-  for folder in folders {
-    for label in headings(shelf, folder, kind) { groups.get_or_insert(label, []).push(folder) }
+  for at, folder in folders {
+    invariant every heading: Id? {
+      (groups.get(heading) else [])
+        == folders[..at].filter(done => goes_under(shelf, done, kind, heading))
+    }
+
+    spec before = groups
+    under = headings(shelf, folder, kind)
+    for label in under {
+      invariant every heading: Id? {
+        (groups.get(heading) else [])
+          == (before.get(heading) else [])
+            + if under.has(heading) and not _rest.has(heading) { [folder] } else { [] }
+      }
+
+      groups.get_or_insert(label, []).push(folder)
+    }
   }
 
   groups
+}
+
+spec fn goes_under(shelf: Catalog, folder: Folder, kind: Kind, heading: Id?) -> Bool {
+  match heading {
+    some(label) => folder.labels.has(label) and shelf.kind_of(label) == kind
+    none => every label in folder.labels { shelf.kind_of(label) != kind }
+  }
 }
 
 // Returns the headings that a folder goes under when the shelf is grouped by this kind.

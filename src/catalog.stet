@@ -115,6 +115,11 @@ pub fn narrow(folders: [Folder], chosen: [Id]) -> List<Folder> {
     if every label in chosen { folder.labels.has(label) } { result.has(folder) }
   }
 
+  // No folder is listed twice.
+  claim if folders.all_distinct(folder => folder.path) {
+    result.all_distinct(folder => folder.path)
+  }
+
   folders.filter(folder => chosen.all(label => folder.labels.has(label)))
 }
 
@@ -133,6 +138,11 @@ pub fn count_documents(folders: [Folder]) -> Int { folders.sum(folder => folder.
 
 // Counts the documents under each label. A path that has a label twice counts once.
 pub fn count_by_label(folders: [Folder]) -> Map<Id, Int> {
+  claim every label: Id {
+    (result.get(label) else 0)
+      == folders.sum(folder => if folder.labels.has(label) { folder.documents.size } else { 0 })
+  }
+
   var counts = Map<Id, Int>()
   for folder in folders {
     for label in Set.of(folder.labels) { counts.get_or_insert(label, 0) += folder.documents.size }

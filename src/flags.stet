@@ -19,6 +19,12 @@ pub fn clashing_labels(shelf: Catalog, folder: Folder) -> List<Id> {
 
 // Returns a remark such as "! tỉnh: Hà Nội + Huế", or none if the folder isn't flagged.
 pub fn flag(shelf: Catalog, folder: Folder) -> Text? {
+  claim (result is not none) == any first in folder.labels {
+    any second in folder.labels {
+      first != second and shelf.kind_of(first) is some(kind) and shelf.kind_of(second) == kind
+    }
+  }
+
   clashing = Set.of(clashing_labels(shelf, folder)).keys()
   if clashing.is_empty() { return none }
   parts = clashing.group_by(label => shelf.kind_of(label)).map((kind, labels) => {

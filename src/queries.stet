@@ -1,9 +1,9 @@
 // What the commands that only read have in common. Each reads the shelf afresh, so no answer is
 // stale.
-import ./catalog { Catalog }
+import ./catalog { Catalog, Folder }
 import ./hints
 import ./labels_file
-import ./listing
+import ./listing { Document }
 import ./names { Id, Kind }
 
 // A name that the user asked for and that isn't on the shelf.
@@ -59,9 +59,36 @@ pub fn kinds_named(shelf: Catalog, spellings: [Text]) -> List<Kind> {
 
 // Returns the paths of the documents that have all the labels, starting from the folder `top`.
 pub fn find(shelf: Catalog, chosen: [Id], top: Str) -> List<Text> {
-  catalog.narrow(shelf.folders, chosen).flat_map(folder => {
-    folder.documents.map(document => {
-      "{top.trim_suffix("/")}/{listing.join_path(folder.path, document.name)}"
-    })
-  })
+  // No document is missed.
+  claim every folder in shelf.folders {
+    if every label in chosen { folder.labels.has(label) } {
+      every document in folder.documents { result.has(full_path(top, folder, document)) }
+    }
+  }
+
+  // Nothing comes from a folder that lacks a label.
+  claim every path in result {
+    any folder in shelf.folders {
+      (every label in chosen { folder.labels.has(label) })
+        and any document in folder.documents { path == full_path(top, folder, document) }
+    }
+  }
+
+  claim result.size == catalog.narrow(shelf.folders, chosen).sum(folder => folder.documents.size)
+
+  folders = catalog.narrow(shelf.folders, chosen)
+  var paths = List<Text>()
+  for at, folder in folders {
+    invariant every done in folders[..at] {
+      every document in done.documents { paths.has(full_path(top, done, document)) }
+    }
+
+    paths.append(folder.documents.map(document => full_path(top, folder, document)))
+  }
+
+  paths
+}
+
+fn full_path(top: Str, folder: Folder, document: Document) -> Text {
+  "{top.trim_suffix("/")}/{listing.join_path(folder.path, document.name)}"
 }

@@ -1,7 +1,7 @@
 // The commands with which staff say what names mean.
 import ./labels { Labels, Role, role_text }
 import ./labels_file
-import ./names
+import ./names { Id }
 import ./report { Report }
 
 pub type Change = set_role(Role?) | join | split
@@ -24,7 +24,49 @@ pub fn teach(shelf: Path, change: Change, spellings: [Text]) -> Report {
 }
 
 fn apply(edit staff: Labels, change: Change, spellings: [Text]) {
-  for spelling in spellings {
+  // Every name that's given gets the role, and every other label keeps the one that it had.
+  claim if change is :set_role(role) {
+    succeeds
+      and identical(staff.joins, old staff.joins)
+      and every each in spellings { staff.role_of(names.id(each)) == role }
+  }
+
+  claim every other: Id {
+    if change is :set_role(_)
+        and every each in spellings { staff.label_of(names.id(each)) != staff.label_of(other) } {
+      staff.role_of(other) == (old staff).role_of(other)
+    }
+  }
+
+  // A join puts all the names under the first one's label, and takes no name's role away.
+  claim if change is :join and succeeds {
+    every each in spellings {
+      staff.label_of(names.id(each)) == (old staff).label_of(names.id(spellings[0]))
+    }
+  }
+
+  claim every other: Id {
+    if change is :join and (old staff).role_of(other) is some(role) { staff.role_of(other) == role }
+  }
+
+  // After a split, each name that's given stands alone, with its own role.
+  claim if change is :split {
+    succeeds
+      and identical(staff.roles, old staff.roles)
+      and every each in spellings { stands_alone(staff, names.id(each)) }
+  }
+
+  for at, spelling in spellings {
+    invariant if change is :join and spellings.first() is some(first) {
+      kept = (old staff).label_of(names.id(first))
+      staff.label_of(names.id(first)) == kept
+        and every done in spellings[..at] { staff.label_of(names.id(done)) == kept }
+    }
+
+    invariant if change is :split {
+      every done in spellings[..at] { stands_alone(staff, names.id(done)) }
+    }
+
     name = staff.spell(spelling)
     match change {
       :set_role(role) => staff.set_role(name, role)
@@ -36,7 +78,11 @@ fn apply(edit staff: Labels, change: Change, spellings: [Text]) {
   }
 }
 
-fn describe(staff: Labels, name: names.Id) -> Text {
+spec fn stands_alone(staff: Labels, name: Id) -> Bool {
+  every joined, target in staff.joins { joined != name and target != name }
+}
+
+fn describe(staff: Labels, name: Id) -> Text {
   role = role_text(staff.role_of(name))
   target = staff.joins.get(name) else return "{staff.spelling_of(name)}: {role}"
   "{staff.spelling_of(name)}: {role}, listed under {staff.spelling_of(target)}"

@@ -3,6 +3,7 @@ import unicode
 import server/scenarios {
   CommandResult, check_all_or_nothing, check_concurrent, read_file, run_command, write_file,
 }
+import ./staff_model { Staff }
 
 fn with_shelf(paths: [Str], scene: fn()) {
   scenarios.run(main, autostart: false, () => {
@@ -417,4 +418,74 @@ fn listings(tree: [Text], file: Str) -> List<Text> {
   }
 
   found
+}
+
+type StaffCommands = List<staff_model.Command> where it.size <= 10
+
+// Runs the command on both the program and the model, and compares what they say.
+fn run_both(edit staff: Staff, command: staff_model.Command) {
+  staff = staff.after(command) else {
+    saved = read_file("s/.shelf-labels.json")
+    ran = run_command("s {command.line()}")
+    expect ran.exit_code == 2 and ran.stdout == "" and ran.stderr.starts_with("shelf: can't join")
+    expect read_file("s/.shelf-labels.json") == saved
+    return
+  }
+
+  expect output(command.line()) == command.words().map(word => staff.describe(word.means)).join("")
+}
+
+// Returns the survey's rows, each as its heading and then its cells.
+fn survey_rows() -> List<List<Text>> {
+  var heading = "", rows = List<List<Text>>()
+  for line in output("survey").lines() {
+    if line.starts_with(" ") { rows.push([heading] + cells(line)) } else { heading = line }
+  }
+
+  rows
+}
+
+fn cells(line: Str) -> List<Text> {
+  line.split_text("  ").filter(cell => not cell.is_blank()).map(cell => copy cell.trim())
+}
+
+fn check_staff_commands(commands: [staff_model.Command]) {
+  with_shelf(["2023/Hue/Huế/Huệ/Thuế/a"], () => {
+    var staff = Staff()
+    for command in commands {
+      run_both(edit staff, command)
+      rows = survey_rows()
+      for name in staff_model.Name.all {
+        expect rows.count(row => row[1] == name.shown)
+          == if staff.label(name) == name { 1 } else { 0 }
+        row = rows.first_where(each => each[1] == name.shown) else continue
+        remark = row[3..].join("")
+        match staff.role(name) {
+          :labelled(kind) => expect row[0] == kind.shown and remark.starts_with("staff label")
+          :ignored => expect row[0] == "Ignored"
+          :unlabelled => expect row[0] == "Not placed" or remark.starts_with("inferred")
+        }
+      }
+    }
+  })
+}
+
+test "a run of staff commands is saved and read back as a model says" (commands: StaffCommands)
+    with scenarios {
+  set_time_limit(120s)
+
+  // Splitting every name brings out the roles that a join was hiding.
+  check_staff_commands(commands + [:split([:year, :bare, :composed]), :split([:dotted, :tax])])
+}
+
+test "a name's own label outlasts a join, a relabelling and a refusal" with scenarios {
+  check_staff_commands([
+    :label(:province, [:bare, :dotted]),
+    :join(:decomposed, [:bare, :tax]),
+    :label(:topic, [:composed]),
+    :join(:year, [:tax, :dotted]),
+    :unlabel([:tax]),
+    :join(:year, [:tax, :dotted]),
+    :split([:bare, :year]),
+  ])
 }

@@ -1,0 +1,130 @@
+// A plain model of the staff commands, written from NOTES.md. It imports nothing from the program.
+
+// Names and kinds are in the order in which the program should sort them.
+pub table Name | shown: Str {
+  year         | "2023"
+  bare         | "Hue"
+  acute        | "Huế"
+  dotted       | "Huệ"
+  tax          | "Thuế"
+}
+
+pub table Kind | shown: Str {
+  year         | "năm"
+  province     | "tỉnh"
+  topic        | "topic"
+}
+
+// The model knows which spellings are one name from this table.
+pub table Word | spelling: Str       | means: Name {
+  year         | "2023"              | :year
+  bare         | "Hue"               | :bare
+  composed     | "Huế"               | :acute
+  decomposed   | "Hue\u{302}\u{301}" | :acute
+  dotted       | "Huệ"               | :dotted
+  tax          | "Thuế"              | :tax
+}
+
+pub fn spelled(words: [Word], separator: Str) -> Text {
+  words.map(word => word.spelling).join(separator)
+}
+
+pub type Words = List<Word> where 1 <= it.size <= 3
+
+pub type Command =
+  | label(Kind, Words)
+  | ignore(Words)
+  | unlabel(Words)
+  | join(Word, Words)
+  | split(Words)
+
+pub fn Command.words(self) -> List<Word> {
+  match self {
+    :label(_, words) | :ignore(words) | :unlabel(words) | :split(words) => words
+    :join(first, others) => [first] + others
+  }
+}
+
+pub fn Command.line(self) -> Text {
+  verb: Text = match self {
+    :label(kind, _) => "label {kind.shown}"
+    :ignore(_) => "ignore"
+    :unlabel(_) => "unlabel"
+    :join(_, _) => "join"
+    :split(_) => "split"
+  }
+
+  "{verb} {spelled(@words(), " ")}"
+}
+
+pub type Role = labelled(Kind) | ignored | unlabelled
+
+pub type Staff {
+  // Each name is in one group, which is listed under its first name and has that name's role.
+  groups: List<List<Name>>,
+  own: Map<Name, Role>,
+}
+
+pub fn Staff.new() -> Staff {
+  Staff {
+    groups: Name.all.map(name => List.filled(1, name)),
+    own: Map.of(Name.all, name => (name, Role.unlabelled)),
+  }
+}
+
+fn Staff.group(self, name: Name) -> List<Name> {
+  @groups.first_where(group => group.has(name)) else panic("each name is in a group")
+}
+
+pub fn Staff.label(self, name: Name) -> Name { @group(name)[0] }
+
+pub fn Staff.role(self, name: Name) -> Role { @own[@label(name)] }
+
+// Returns none if the command should be refused.
+pub fn Staff.after(self, command: Command) -> Staff? {
+  var next = copy self
+  for word in command.words() {
+    match command {
+      :label(kind, _) => next.give(word.means, :labelled(kind))
+      :ignore(_) => next.give(word.means, :ignored)
+      :unlabel(_) => next.give(word.means, :unlabelled)
+      :join(first, _) => if not next.join(first.means, word.means) { return none }
+      :split(_) => next.split(word.means)
+    }
+  }
+
+  next
+}
+
+fn Staff.give(edit self, name: Name, role: Role) {
+  for each in [name, @label(name)] { @own[each] = role }
+}
+
+fn Staff.join(edit self, first: Name, other: Name) -> Bool {
+  roles = Set.of([@role(first), @role(other)]).keys().filter(role => role != :unlabelled)
+  if roles.size > 1 { return false }
+  merged = Set.of(@group(first) + @group(other)).keys()
+  @groups.retain(group => not merged.has(group[0]))
+  @groups.push(merged)
+  @own[merged[0]] = roles.first() else :unlabelled
+  true
+}
+
+fn Staff.split(edit self, name: Name) {
+  freed: List<Name> = if @label(name) == name { @group(name) } else { [name] }
+  for edit group in @groups { group.retain(member => not freed.has(member)) }
+  @groups.retain(group => not group.is_empty())
+  for member in freed { @groups.push([member]) }
+}
+
+// Returns the line that a staff command prints about the name.
+pub fn Staff.describe(self, name: Name) -> Text {
+  role: Text = match @role(name) {
+    :labelled(kind) => "labelled {kind.shown}"
+    :ignored => "ignored"
+    :unlabelled => "unlabelled"
+  }
+
+  if @label(name) == name { return "{name.shown}: {role}\n" }
+  "{name.shown}: {role}, listed under {@label(name).shown}\n"
+}

@@ -3,6 +3,7 @@ import unicode
 import server/scenarios {
   CommandResult, check_all_or_nothing, check_concurrent, read_file, run_command, write_file,
 }
+import ./shelf_model { Shelf }
 import ./staff_model { Staff }
 
 fn with_shelf(paths: [Str], scene: fn()) {
@@ -488,4 +489,131 @@ test "a name's own label outlasts a join, a relabelling and a refusal" with scen
     :join(:year, [:tax, :dotted]),
     :split([:bare, :year]),
   ])
+}
+
+// A folder, and how many documents are directly in it.
+data Filing { folder: List<staff_model.Word>, documents: Int }
+  where folder.size <= 4 and 0 <= documents <= 2
+
+type Filings = List<Filing> where it.size <= 8
+
+// Makes the shelf and runs the staff commands, and returns the model of the result.
+fn build_shelf(filings: [Filing], commands: [staff_model.Command]) -> Shelf {
+  var shelf = Shelf { folders: [], documents: [], staff: Staff(), guesses: Map() }
+  for filing in filings {
+    path = "s/{staff_model.spelled(filing.folder, "/")}".trim_suffix("/")
+    write_file("{path}/.keep", "")
+    for depth in 1..=filing.folder.size { shelf.folders.push_unique(filing.folder[..depth]) }
+    for _ in 0..filing.documents {
+      // These names sort before those of all folders.
+      document = shelf_model.Document {
+        folder: filing.folder,
+        name: shelf.documents.size.zero_pad(3),
+      }
+
+      write_file("s/{document.path()}", "advice")
+      shelf.documents.push(document)
+    }
+  }
+
+  shelf.folders.sort_by(folder => folder.map(word => word.spelling))
+  shelf.documents.sort_by(document => document.folder.map(word => word.spelling))
+  for command in commands { run_both(edit shelf.staff, command) }
+  for row in survey_rows()
+      .filter(row => row.last() is some(remark) and remark.starts_with("inferred")) {
+    name = staff_model.Name.all.first_where(each => each.shown == row[1]) else panic("{row}")
+    shelf.guesses[name] =
+      staff_model.Kind.all.first_where(each => each.shown == row[0]) else panic("{row}")
+  }
+
+  shelf
+}
+
+// Returns the lines that aren't blank, without the padding between cells.
+fn unpadded(command: Str) -> List<Text> {
+  output(command).lines().filter(line => not line.is_empty()).map(line => {
+    " ".repeat(line.size - line.trim_start().size) + cells(line).join("  ")
+  })
+}
+
+fn check_survey(shelf: Shelf) {
+  documents = shelf.documents.size.with_noun("document", "documents")
+  expect unpadded("survey")[0]
+    == "{documents} in {shelf.folders.size.with_noun("folder", "folders")}"
+
+  rows = survey_rows()
+  for name in staff_model.Name.all {
+    counts = rows.filter(row => row[1] == name.shown).map(row => row[2])
+    expect counts == if shelf.has(name) { ["{shelf.under([name]).size}"] } else { [] }
+  }
+
+  flagged = rows.filter(row => row[0].starts_with("Flagged")).map(row => row[1..].join(" "))
+  expect flagged == shelf.folders.filter_map(folder => {
+    count = shelf.documents.count(document => document.folder == folder)
+    "{staff_model.spelled(folder, "/")}/ {count} {try shelf.flag(folder)}"
+  })
+}
+
+fn check_queries(shelf: Shelf, words: [staff_model.Word], order: [staff_model.Kind]) {
+  typed = staff_model.spelled(words, " ")
+  chosen = shelf.labels(words)
+  if not chosen.all(label => shelf.has(label)) {
+    for verb in ["find", "browse", "scattered"] {
+      expect run_command("s {verb} {typed}").exit_code == 1
+    }
+
+    return
+  }
+
+  expect unpadded("find {typed}") == shelf.under(chosen).map(document => "s/{document.path()}")
+  expect unpadded("scattered {typed}") == shelf.scattered(chosen)
+  expect unpadded("browse {typed}") == shelf.browse(chosen, [])
+
+  known = order.filter(kind => shelf.kinds().has(kind))
+  by = known.map(kind => " --by {kind.shown}").join("")
+  expect unpadded("browse {typed}{by}") == shelf.browse(chosen, known)
+}
+
+test "every list, count and flag matches a model, whatever staff have said" (
+  filings: Filings,
+  commands: StaffCommands,
+  words: staff_model.Words,
+  order: [staff_model.Kind; 3],
+) with scenarios {
+  set_time_limit(120s)
+  with_shelf([".keep"], () => {
+    // The examples come first so that most shelves have something to infer from.
+    examples: List<staff_model.Command> = [:label(:province, [:composed]), :label(:topic, [:tax])]
+    shelf = build_shelf(filings, examples + commands)
+    check_survey(shelf)
+    for size in 0..=words.size { check_queries(shelf, words[..size], order) }
+  })
+}
+
+test "inferred kinds nest and flag as labelled ones do, in every order" with scenarios {
+  with_shelf([], () => {
+    shelf = build_shelf(
+      [
+        Filing { folder: [:year, :composed, :tax], documents: 2 },
+        Filing { folder: [:year, :dotted, :tax], documents: 1 },
+        Filing { folder: [:tax, :decomposed], documents: 1 },
+        Filing { folder: [:tax, :dotted], documents: 0 },
+        Filing { folder: [:dotted, :bare], documents: 2 },
+        Filing { folder: [], documents: 1 },
+      ],
+      [
+        :label(:province, [:composed]),
+        :label(:topic, [:tax]),
+        :label(:year, [:year]),
+        :join(:composed, [:bare]),
+      ],
+    )
+
+    expect shelf.guesses.get(:dotted) == :province
+    expect shelf.flag([:dotted, :bare]) == "! tỉnh: Huệ + Huế"
+    check_survey(shelf)
+    order = List.filled_by(3, _ => each(staff_model.Kind.all))
+    check_queries(shelf, [], order)
+    check_queries(shelf, [:dotted], order)
+  })
 }

@@ -1,0 +1,143 @@
+// A plain model of what the commands that only read should print. It works a document at a time,
+// and imports nothing from the program. Its tables have just two spaces between their cells.
+import ./staff_model { Kind, Name, Staff, Word, spelled }
+
+pub data Document { folder: List<Word>, name: Text }
+
+pub fn Document.path(self) -> Text { (@folder.map(word => word.spelling) + [@name[..]]).join("/") }
+
+pub data Shelf {
+  // Both lists are in the order of a walk. The folders include those that only hold others.
+  folders: List<List<Word>>,
+  documents: List<Document>,
+  staff: Staff,
+  // The model doesn't infer. It's told the program's guesses, and holds every command to them.
+  guesses: Map<Name, Kind>,
+}
+
+pub fn Shelf.labels(self, words: [Word]) -> List<Name> {
+  words.map(word => @staff.label(word.means))
+}
+
+pub fn Shelf.has(self, label: Name) -> Bool { @folders.any(folder => @labels(folder).has(label)) }
+
+pub fn Shelf.kinds(self) -> List<Kind> {
+  Kind.all.filter(kind => Name.all.any(name => @staff.role(name) == :labelled(kind)))
+}
+
+fn Shelf.kind(self, label: Name) -> Kind? {
+  match @staff.role(label) {
+    :labelled(kind) => kind
+    :ignored => none
+    :unlabelled => try @guesses.get(label)
+  }
+}
+
+fn Shelf.names_all(self, folder: [Word], chosen: [Name]) -> Bool {
+  chosen.all(label => @labels(folder).has(label))
+}
+
+pub fn Shelf.under(self, chosen: [Name]) -> List<Document> {
+  @documents.filter(document => @names_all(document.folder, chosen))
+}
+
+fn Shelf.labels_of_kind(self, folder: [Word], kind: Kind) -> List<Name> {
+  Set.of(@labels(folder)).keys().filter(label => @kind(label) == kind)
+}
+
+fn shown(labels: [Name]) -> Text { labels.map(label => label.shown).join(" + ") }
+
+fn counted(documents: [Document]) -> Text { documents.size.with_noun("document", "documents") }
+
+pub fn Shelf.flag(self, folder: [Word]) -> Text? {
+  var parts = List<Text>()
+  for kind in @labels(folder).filter_map(label => @kind(label)) {
+    labels = @labels_of_kind(folder, kind)
+    if labels.size > 1 { parts.push_unique("{kind.shown}: {shown(labels)}") }
+  }
+
+  if parts.is_empty() { none } else { "! {parts.join("; ")}" }
+}
+
+// Returns each heading that has any of these documents, with those that it has.
+fn Shelf.groups(self, documents: [Document], kind: Kind) -> List<(Text, List<Document>)> {
+  var groups = Name.all.map(label => {
+    (copy label.shown, documents.filter(each => @labels_of_kind(each.folder, kind).has(label)))
+  })
+
+  rest = documents.filter(each => @labels_of_kind(each.folder, kind).is_empty())
+  groups.push(("(no {kind.shown})", rest))
+  groups.filter(((_, members)) => not members.is_empty())
+}
+
+fn Shelf.tree(self, documents: [Document], order: [Kind]) -> List<Text> {
+  kind = order.first() else return documents.map(document => {
+    if @flag(document.folder) is some(flag) { "{document.path()}  {flag}" } else { document.path() }
+  })
+
+  @groups(documents, kind).flat_map(((heading, members)) => {
+    ["{heading} ({members.size})"] + indented(@tree(members, order[1..]))
+  })
+}
+
+fn indented(lines: [Text]) -> List<Text> { lines.map(line => "  {line}") }
+
+pub fn Shelf.browse(self, chosen: [Name], order: [Kind]) -> List<Text> {
+  documents = @under(chosen)
+  subject = if chosen.is_empty() { "The whole shelf" } else { shown(chosen) }
+  var lines: List<Text> = ["{subject}: {counted(documents)}"]
+  if documents.is_empty() { return lines }
+  if not order.is_empty() { return lines + @tree(documents, Set.of(order).keys()) }
+
+  if not chosen.is_empty() { lines += ["Documents"] + indented(@tree(documents, [])) }
+  for kind in Kind.all {
+    choices = @groups(documents, kind)
+      .filter(((heading, _)) => chosen.all(label => label.shown != heading))
+      .map(((heading, members)) => "  {heading}  {members.size}")
+    if choices.any(choice => not choice.starts_with("  (no")) {
+      lines += ["Narrow by {kind.shown}"] + choices
+    }
+  }
+
+  lines
+}
+
+// Returns the folders that name the whole subject when their parents don't, and have documents.
+fn Shelf.branches(self, subject: [Name]) -> List<List<Word>> {
+  @folders.filter(folder => {
+    @names_all(folder, subject)
+      and not @names_all(folder[..folder.size - 1], subject)
+      and @count_below(folder) > 0
+  })
+}
+
+fn Shelf.count_below(self, folder: [Word]) -> Int {
+  @documents.count(document => document.folder.first_items(folder.size) == folder)
+}
+
+pub fn Shelf.scattered(self, subject: [Name]) -> List<Text> {
+  if subject.is_empty() { return @overview() }
+  rows = @branches(subject).map(folder => {
+    order = @labels(folder).map(label => @kind(label)?.shown else "…").join(" > ")
+    "  {spelled(folder, "/")}/  {@count_below(folder)}  {order}"
+  })
+
+  branches = rows.size.with_noun("branch", "branches")
+  ["{shown(subject)}: {counted(@under(subject))} in {branches}"] + rows
+}
+
+fn Shelf.overview(self) -> List<Text> {
+  var lines = List<Text>()
+  for kind in Kind.all {
+    rows = Name.all
+      .filter(label => @kind(label) == kind and @branches([label]).size > 1)
+      .sorted_by(label => -@branches([label]).size)
+      .map(label => {
+        "  {label.shown}  {@branches([label]).size} branches  {counted(@under([label]))}"
+      })
+
+    if not rows.is_empty() { lines += [copy kind.shown] + rows }
+  }
+
+  if lines.is_empty() { ["No label of a known kind is in more than one branch"] } else { lines }
+}

@@ -15,6 +15,8 @@ pub data Listing {
 }
 
 pub fn read_shelf(shelf: Path) -> Listing {
+  claim if succeeds and result.problems.is_empty() { Listing.add never failed }
+
   var listing = Listing { folders: Map() }
   listing.folders[""] = []
   file_trees.walk_in(io.Folder.open_to_read(shelf), entry => {
@@ -27,6 +29,8 @@ pub fn read_shelf(shelf: Path) -> Listing {
 }
 
 fn Listing.add(edit self, entry: file_trees.WalkEntry) {
+  claim fails == (entry.event is :failed(_) | :found(:unknown))
+
   path = system.decode_file_name(entry.relative_path)
   match entry.event {
     :found(:folder) => @folders[path] = []

@@ -5,6 +5,7 @@ import printf
 import system
 import unicode
 import ./browse
+import ./listing
 import ./names
 import ./queries
 import ./report { Report }
@@ -95,6 +96,11 @@ fn run(top: Path, top_name: Str, command: Command, edit problems: List<Text>) {
 }
 
 fn main() -> u8 {
+  // A part of the shelf is never passed off as the whole, nor as proof that a name isn't there.
+  claim every listing.read_shelf(_) returned found {
+    found.problems.is_empty() or result == 2 or result == 3
+  }
+
   options = cli.read<Options>("shelf") catch e { return cli.report(e) }
   var problems = List<Text>(), exit = Exit.done
   run(options.shelf.path(), options.shelf.text(), options.command, edit problems) catch e {

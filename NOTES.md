@@ -41,3 +41,5 @@
 - A damaged labels file stops every command, and is never overwritten.
 - A hand-edited labels file may have joins that form a chain or a cycle, or lead to a name with no
   entry. They're read as `join` commands, and if one would override a label, the file is damaged.
+- The labels file may be a link to a file outside the shelf. It counts as damaged if it's a link to
+  a file on the shelf or to nothing, or if it's a pipe or a folder.

@@ -1,4 +1,5 @@
 // Saves staff's labels at the top of the shelf, where everyone who uses it shares them.
+import file_details
 import io
 import json { Json }
 import ./labels { Labels, Role }
@@ -18,17 +19,33 @@ pub Damaged is Shown {
   fn text(self) -> Text { ".shelf-labels.json is damaged: {@reason}" }
 }
 
+// Returns the labels file's path. It may be a link, so that shelves can share labels, but following
+// one mustn't open an advice file, or take labels that are out of reach for no labels.
+fn locate(shelf: Path) -> Path {
+  path: Path = "{shelf}/.shelf-labels.json"
+  if file_details.metadata(path, follow: false) is some(found) and found.kind is not :file {
+    if io.stat(path)?.kind is not some(:file) {
+      fail Damaged { reason: "it isn't a file, or a link to one" }
+    }
+
+    if io.is_within(path, shelf) {
+      fail Damaged { reason: "it's a link to another file on the shelf" }
+    }
+  }
+
+  path
+}
+
 pub fn load(shelf: Path) -> Labels {
-  decode(io.read("{shelf}/.shelf-labels.json") catch io.Error { reason: :missing, .. } {
-    return Labels()
-  })
+  path = locate(shelf)
+  decode(io.read(path) catch io.Error { reason: :missing, .. } { return Labels() })
 }
 
 // Changes the saved labels and returns them. Other runs wait their turn, and if `edit_labels` fails
 // or the file is damaged, nothing is saved.
 pub fn change<E>(shelf: Path, edit_labels: fn(edit Labels) fails E) -> Labels {
   var staff = Labels()
-  io.update("{shelf}/.shelf-labels.json", contents => {
+  io.update(locate(shelf), contents => {
     staff = if contents is some(saved) { decode(saved) } else { Labels() }
     edit_labels(edit staff)
     encode(staff)

@@ -183,6 +183,35 @@ test "a damaged labels file is reported and left as it is" with scenarios {
   })
 }
 
+fn make_link(target: Path, at: Path) {
+  scenarios.main_host().run_function(() => file_details.make_symlink(target, at))
+}
+
+test "a labels file that links to an advice file isn't followed" with scenarios {
+  with_shelf([], () => {
+    write_file("s/Huế/list.json", `{"names": []}`)
+    make_link("Huế/list.json", "s/.shelf-labels.json")
+    expect run_command(each("s survey", "s label tỉnh Huế")) == CommandResult {
+      exit_code: 2,
+      stderr: "shelf: .shelf-labels.json is damaged: it's a link to another file on the shelf\n",
+    }
+
+    expect read_file("s/Huế/list.json") == `{"names": []}`
+  })
+}
+
+test "a labels file that links to nothing isn't taken to be empty" with scenarios {
+  with_shelf(["Huế/a"], () => {
+    make_link("gone", "s/.shelf-labels.json")
+    expect run_command(each("s survey", "s label tỉnh Huế")) == CommandResult {
+      exit_code: 2,
+      stderr: "shelf: .shelf-labels.json is damaged: it isn't a file, or a link to one\n",
+    }
+
+    expect read_file("s/gone") is none
+  })
+}
+
 test "hand-edited joins that would override a label stop every command" with scenarios {
   with_shelf(["Huế/a"], () => {
     cycle = `{"names": [{"name": "Huế", "kind": "tỉnh", "joined_to": "Huệ"},`

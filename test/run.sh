@@ -21,3 +21,11 @@ ln -s s alias
 
 # The shelf itself may be a link, and a name that isn't UTF-8 comes back as it was.
 "$PROGRAM" alias/ find -0 "$legacy" | expect 'alias/%s/b\0' "$legacy"
+
+# Shelves can share their labels through a link.
+mkdir other
+"$PROGRAM" other join Huế Hue > /dev/null
+ln -s ../other/.shelf-labels.json s/.shelf-labels.json
+"$PROGRAM" s label tỉnh Hue | expect 'Hue: labelled tỉnh, listed under Huế\n'
+"$PROGRAM" s browse Hue |
+  expect 'Huế: 3 documents\n\nDocuments\n  Huế/a\n  Huế/loop  (link)\n  Huế/out  (link)\n'

@@ -19,10 +19,14 @@ pub Damaged is Shown {
   fn text(self) -> Text { ".shelf-labels.json is damaged: {@reason}" }
 }
 
+fn path_on(shelf: Path) -> Path { "{shelf}/.shelf-labels.json" }
+
 // Returns the labels file's path. It may be a link, so that shelves can share labels, but following
 // one mustn't open an advice file, or take labels that are out of reach for no labels.
 fn locate(shelf: Path) -> Path {
-  path: Path = "{shelf}/.shelf-labels.json"
+  claim if succeeds { result == path_on(shelf) }
+
+  path = path_on(shelf)
   if file_details.metadata(path, follow: false) is some(found) and found.kind is not :file {
     if io.stat(path)?.kind is not some(:file) {
       fail Damaged { reason: "it isn't a file, or a link to one" }

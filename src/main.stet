@@ -1,10 +1,13 @@
 // The command line, and all that the program prints.
 import cli
+import file_details
+import file_trees
 import io
 import printf
 import system
 import unicode
 import ./browse
+import ./labels_file
 import ./listing
 import ./names
 import ./queries
@@ -12,6 +15,21 @@ import ./report { Report }
 import ./scattered
 import ./survey
 import ./teaching { teach }
+
+// No advice file is opened, changed or moved. The program only lists folders and looks at names,
+// apart from reading and updating the labels file.
+claim never uses files except [
+  io.Folder.open_to_read,
+  file_trees.walk_in,
+  file_details.metadata,
+  io.stat,
+  io.is_within,
+  io.read,
+  io.update,
+]
+
+claim before io.read(path) { last labels_file.locate returned located and path == located }
+claim before io.update(path) { last labels_file.locate returned located and path == located }
 
 // Finds the categories behind inconsistently nested advice folders, and browses by any of them.
 data Options { shelf: cli.File, command: Command }

@@ -102,6 +102,8 @@ fn headings(shelf: Catalog, folder: Folder, kind: Kind) -> Set<Id?> {
 }
 
 fn in_order(shelf: Catalog, labels: [Id?]) -> List<Id?> {
+  claim every label: Id? { result.has(label) == labels.has(label) }
+
   var ordered: List<Id?> = shelf.sorted(labels.filter_map(label => label)).map(label => some(label))
   if labels.has(none) { ordered.push(none) }
   ordered

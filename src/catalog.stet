@@ -85,6 +85,11 @@ pub fn Catalog.kind_of(self, label: Id) -> Kind? {
 
 // Returns the kinds that staff have named, in alphabetical order.
 pub fn Catalog.kinds(self) -> List<Kind> {
+  // The reports go through these kinds, so one that was missing would hide its labels.
+  claim every name: Id {
+    if @staff.role_of(name) is some(:kind(kind)) { result.has(kind) }
+  }
+
   used = @staff.roles.filter_map((name, role) => {
     if role is :kind(kind) and not @staff.joins.has(name) { kind } else { none }
   })

@@ -27,6 +27,40 @@ test "whatever staff do reads back the same" (steps: List<Step>) {
 
 fn Word.id(self) -> Id { names.id(@spelling) }
 
+// The file has spellings and not ids, so this relies on how Unicode's tables treat each letter.
+fn check_reads_back(spelling: Str) {
+  var staff = Labels()
+  name = staff.spell(spelling)
+  staff.set_role(name, :kind(names.kind(spelling)))
+  expect decode(encode(staff)).roles == staff.roles
+}
+
+test "any text reads back as the same name and the same kind" (text: Text) {
+  check_reads_back(text)
+}
+
+test "so does a name with an odd case, mark or space, or a byte that isn't UTF-8" {
+  letters = [
+    "İ",
+    "ẞ",
+    "Σ",
+    "ǰ",
+    "ᾼ",
+    "ΐ",
+    "Ế",
+    "\u{345}",
+    "\u{323}",
+    "\u{a0}",
+    "\u{feff}",
+    "\u{10fed5}",
+  ]
+  for first in letters {
+    for second in letters {
+      for third in letters { check_reads_back("{first}{second}{third}") }
+    }
+  }
+}
+
 test "a file that's damaged or contradicts itself is refused" {
   contents = each(
     "",

@@ -682,6 +682,9 @@ fn check_queries(shelf: Shelf, words: [staff_model.Word], order: [staff_model.Ki
   known = order.filter(kind => shelf.kinds().has(kind))
   by = known.map(kind => " --by {kind.shown}").join("")
   expect unpadded("browse {typed}{by}") == shelf.browse(chosen, known)
+  for kind in order.filter(each => not known.has(each)) {
+    expect run_command("s browse {typed} --by {kind.shown}").exit_code == 1
+  }
 }
 
 test "every list, count and flag matches a model, whatever staff have said" (

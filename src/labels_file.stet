@@ -92,7 +92,6 @@ fn read_roles(entries: [Entry]) -> Labels {
 
   var staff = Labels(), seen = Set<Id>()
   for at, entry in entries {
-    invariant staff.joins.is_empty()
     invariant every done in entries[..at] {
       seen.has(names.id(done.name)) and staff.roles.get(names.id(done.name)) == done.role()
     }

@@ -7,6 +7,9 @@
   flags a path with two labels of any one kind, such as two years.
 - **What is a "subject"?** Here it's any label or set of labels, such as a topic, or a topic in one
   province.
+- **Whose label counts when a joined name's differs?** If the labels file joins `Hue` straight to an
+  entry for `Huế`, then `Huế`'s label counts, even if it has none. A hand edit of that sort can't be
+  told from joining the two and then relabelling or unlabelling `Huế`, so it isn't refused.
 
 ## Rules that must always hold
 1. What staff said about a name stands, whatever the folders suggest.
@@ -32,8 +35,8 @@
   to `join`.
 - Names that staff labelled differently can't be joined. If only one has a label, both get it.
 - A name that's split off goes back to the label that it was itself given, if any. The name that it
-  was listed under keeps its label. Splitting that name frees all the names under it. Until
-  then, the survey mentions a joined name's own label if it isn't the one that counts.
+  was listed under keeps its label. Splitting that name frees all the names under it.
+- The survey mentions a joined name's own label if it isn't the one that counts.
 - Staff may label a name that no folder has yet. The survey lists such labels.
 - Choosing two provinces finds the paths that name both, and not those that name either.
 - Two folders whose names differ only in spelling are two branches in `scattered`.

@@ -44,20 +44,43 @@ sure on a small shelf where everyone shares the top folder. Read the survey, and
 
 ## What's proved, and what's tested
 
-Proved:
-- The catalog gives a name the kind that staff gave it, or none if they ignored it, whatever was
-  inferred. Labelling one name leaves other labels alone, and a join never overrides a staff label.
-- A join merges just the two labels that it's given.
-- Narrowing keeps exactly the folders that have all the chosen labels, in either order of choosing.
-- A folder's labels clash exactly when two of them differ and are of one kind. Its headings for a
-  kind are all its labels of that kind, or "none" if it has no such label.
-- A subject's branch is the shortest start of a path that names the whole subject.
+Proved, each with where its proof stops:
+- **Staff's word stands.** The catalog gives a name the kind that staff gave it, or none if they
+  ignored it, whatever was inferred. `label`, `ignore` and `unlabel` apply to every name that's
+  given, and leave other labels alone. `join` lists all its names under the first one's label, and
+  never overrides a staff label, and each of its steps merges just two labels. `split` frees each
+  name, with its own label. These proofs are about one command, in memory.
+- **Loading drops no label.** Each entry of the labels file keeps its own label, and a chain, a
+  cycle or a join to a missing entry can't override one. Parsing the JSON and collecting its joins
+  are only tested, as is that a sound file is accepted.
+- **The catalog is complete.** It has each folder that was found, once, with all its documents.
+  A folder's labels are the names in its own path, after joins, and a name that you type becomes a
+  label in the same way. Walking the tree, and which spellings are one name, are only tested.
+- **Narrowing is exact.** It keeps just the folders that have all the chosen labels, once each, in
+  either order of choosing. `find` lists all their documents, and nothing more.
+- **Two provinces are flagged, and grouped under both.** A folder has a flag exactly when two of its
+  labels differ and are of one kind. Grouping by a kind puts it once under each of its labels of
+  that kind, or under "none" if it has none. The flag's wording and the nesting are only tested.
+- **Counts and branches.** The survey counts each document once for each label on its path. A
+  subject's branch is the shortest start of a path that names the whole subject. Other counts, and
+  the printing of all these lists, flags and counts, are only tested.
+- **Advice files are left alone.** The program lists folders and looks at names, and the only file
+  that it reads or writes is .shelf-labels.json. This trusts Stet's file library. Whether that file
+  is a link to an advice file is checked at run time, just before each use.
+- **A partial answer isn't a success.** Once the listing meets something that it can't read, the
+  program can't exit with 0 or 1. That the walk passes on every failure is only tested, as are the
+  warning and the choice between 2 and 3.
 
-Checked at run time: it can read only the shelf, and write only the labels file.
+Checked at run time: it can read only the shelf and the labels file, and write only the labels file.
 
 Only tested:
 - Inference, on examples and made-up shelves.
 - That composed and decomposed letters match and other accents don't, for every Vietnamese vowel.
-- Reading the tree, turning paths into labels, and printing the lists, flags and counts. `find`,
-  `browse --by` and `scattered` are also compared with a simple model.
-- That labels read back as they were saved, and survive crashes and simultaneous edits.
+- Runs of staff commands, each saved and read back, against a model (src/staff_model.tests).
+- What `find`, `browse` and `scattered` print, and the survey's counts and flags, against a model
+  (src/shelf_model.tests). The shelves and staff commands are generated, with up to three levels of
+  `--by`. The model takes the inferred kinds from the survey.
+- That labels survive crashes and simultaneous edits.
+- Each query with a folder that can't be read, and `survey` and `find` with each disk call failing.
+- That the built program opens no advice file, by tracing each command. This needs `strace`, and is
+  skipped without it.

@@ -355,6 +355,25 @@ test "a path with two provinces is flagged and listed under both" with scenarios
   })
 }
 
+test "a second province is flagged even if staff only labelled the first" with scenarios {
+  with_shelf(["Hà Nội/Đất đai/a", "Huế/Thuế/b", "Vinh/Thuế/c", "Hà Nội/Huế/d"], () => {
+    _ = output("label tỉnh 'Hà Nội'")
+    expect output("browse --by tỉnh") == """
+      The whole shelf: 4 documents
+
+      Hà Nội (2)
+        Hà Nội/Huế/d  ! tỉnh: Hà Nội + Huế
+        Hà Nội/Đất đai/a
+      Huế (2)
+        Huế/Thuế/b
+        Hà Nội/Huế/d  ! tỉnh: Hà Nội + Huế
+      Vinh (1)
+        Vinh/Thuế/c
+
+      """
+  })
+}
+
 test "one province spelled twice isn't flagged, and nor are two ignored names" with scenarios {
   with_shelf(["Huế/Hue\u{302}\u{301}/a", "Huế/Hue/b", "cũ/nháp/c"], () => {
     _ = output("ignore cũ nháp")

@@ -91,3 +91,27 @@ test "one example of each kind is enough for made-up shelves" {
   expect words.filter(word => word[0] != word[word.size - 1]) == []
   expect words.size == 19 + 9 + 4
 }
+
+type Number = Int where 1 <= it <= 6
+type Filings = List<[Number; 3]> where it.size <= 12
+
+test "where all file in one order, a path with a second province changes no guess" (more: Filings) {
+  filings: List<[Number; 3]> = [[1, 1, 1], [2, 2, 2]]
+  for order in ["p", "pt", "tp", "pty", "ypt", "typ"] {
+    paths = (filings + more).map(numbers => {
+      List.filled_by(order.size, level => "{Char(order[level])}{numbers[level]}")
+    })
+
+    shelf = paths.map(path => path.join("/")).join(" ")
+    before = guessed(shelf, examples)
+    for path in paths.filter(each => not each.has("p2")) {
+      // The second province goes anywhere below the first, and may end the path.
+      for at in 1..=path.size {
+        if not order[..at].has('p') { continue }
+        for rest in [path[at..], []] {
+          expect guessed("{shelf} {(path[..at] + ["p2"] + rest).join("/")}", examples) == before
+        }
+      }
+    }
+  }
+}

@@ -39,6 +39,11 @@ Names on the same path probably aren't. Where volunteers mix kinds in one folder
 hold the same kind of thing as its neighbor. A name with no clear majority is left as "not placed",
 and you can still narrow by it.
 
+If only the odd path nests two names that belong at the same depth, as `Hà Nội/Huế/Đất đai` does,
+it's read as if the inner one weren't there. So both are still provinces, and the path is flagged.
+That covers one path, or up to one in ten, where the volunteers otherwise file in one order.
+Elsewhere such a path can leave a province unplaced, and then it isn't flagged until you label that.
+
 Spelling plays no part, so a stray `Mẫu đơn` among the years is taken for a year. Guesses are least
 sure on a small shelf where everyone shares the top folder. Read the survey, and add examples.
 

@@ -6,6 +6,7 @@
 import ./labels { Labels }
 import ./names { Id, Kind }
 import ./outline { NameNumber, Outline, Place, PlaceNumber }
+import ./strays
 
 // How a name's place resembles a witness's. `wording` goes before the witness's name.
 pub table Clue  | strength: Int | wording: Str {
@@ -51,7 +52,8 @@ data Round {
 }
 
 // Returns a guess for each name that has no role from staff, if there's enough to go on.
-pub fn infer(shape: Outline, staff: Labels) -> Map<Id, Guess> {
+pub fn infer(as_filed: Outline, staff: Labels) -> Map<Id, Guess> {
+  shape = as_filed.without(strays.find(as_filed))
   var kinds = Set<Kind>(), known = List<KindNumber?>(), open = Map<NameNumber, List<PlaceNumber>>()
   for label in shape.names {
     role = staff.role_of(label)

@@ -46,6 +46,12 @@ test "a province filed inside another is still a province, and so is the outer o
   expect guessed(paths, examples) == "p2=p p3=p t2=t"
 }
 
+test "a few paths in another order aren't taken for second provinces" {
+  usual = List.filled_by(20, n => "p{1 + n % 2}/t1/case{n}").join(" ")
+  other = each("y1/p1/t1", "y1/p1/t1 y2/p2/t1", "t1/p2")
+  expect guessed("{usual} {other}", "p1=p t1=t") == "p2=p"
+}
+
 test "a last folder doesn't become a province just because its path lacks one" {
   expect guessed("y1/p1/t1 t1/y1/case7 t1/y1/case8", examples) == ""
 }

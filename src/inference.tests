@@ -64,6 +64,10 @@ test "one stray place doesn't outweigh the others" {
 
 test "an ignored name gets no guess" { expect guessed("p1 p2 x", "p1=p x") == "p2=p" }
 
+test "an ignored name at two levels doesn't unsettle its neighbors" {
+  expect guessed("p1/old p2/old p3 old", "p1=p old") == "p2=p p3=p"
+}
+
 expect guessed("", examples) == ""
 expect guessed("p1/t1 p2/t2", "") == ""
 

@@ -125,3 +125,19 @@ test "where all file in one order, a path with a second province changes no gues
     }
   }
 }
+
+test "an ignored archive changes no guess, wherever it is" (more: Filings, picks: Filings) {
+  filings: List<[Number; 3]> = [[1, 1, 1], [2, 2, 2]]
+  paths = (filings + more).map(numbers => "p{numbers[0]}/t{numbers[1]}/y{numbers[2]}")
+  archives = picks.map(numbers => {
+    path = paths[numbers[0] % paths.size].split('/').list()
+    (path[..numbers[1] % 4] + ["old"]).join("/")
+  })
+
+  for labelled in ["p1=p", "t1=t", examples] {
+    for second_province in ["", "p1/p2"] {
+      shelf = "{(paths + archives).join(" ")} {second_province}"
+      expect guessed(shelf, "{labelled} old") == guessed(paths.join(" "), labelled)
+    }
+  }
+}

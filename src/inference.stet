@@ -53,7 +53,8 @@ data Round {
 
 // Returns a guess for each name that has no role from staff, if there's enough to go on.
 pub fn infer(as_filed: Outline, staff: Labels) -> Map<Id, Guess> {
-  shape = as_filed.without(strays.find(as_filed))
+  shape = as_filed.without(strays.find(as_filed, ignored_names(as_filed, staff)))
+  ignored = ignored_names(shape, staff)
   var kinds = Set<Kind>(), known = List<KindNumber?>(), open = Map<NameNumber, List<PlaceNumber>>()
   for label in shape.names {
     role = staff.role_of(label)
@@ -72,7 +73,7 @@ pub fn infer(as_filed: Outline, staff: Labels) -> Map<Id, Guess> {
 
   var guesses = Map<Id, Guess>()
   loop {
-    round = Round(shape, known, kinds.size)
+    round = Round(shape, known, ignored, kinds.size)
     winners =
       open.filter_map((name, places) => round.elect(shape, places).map(vote => (name, vote)))
     strongest = winners.map(((_, vote)) => vote.clue.strength).max() else return guesses
@@ -89,7 +90,11 @@ pub fn infer(as_filed: Outline, staff: Labels) -> Map<Id, Guess> {
   }
 }
 
-fn Round.new(shape: Outline, known: [KindNumber?], kind_count: Int) -> Round {
+fn ignored_names(shape: Outline, staff: Labels) -> List<Bool> {
+  shape.names.map(label => staff.role_of(label) is some(:ignored))
+}
+
+fn Round.new(shape: Outline, known: [KindNumber?], ignored: [Bool], kind_count: Int) -> Round {
   kinds = shape.places.map(place => known[place.name])
   var round = Round {
     contents: shape.places.map(place => majority(place.children.filter_map(child => kinds[child]))),
@@ -101,7 +106,8 @@ fn Round.new(shape: Outline, known: [KindNumber?], kind_count: Int) -> Round {
 
   var members = Map<Circle, Set<NameNumber>>()
   for number, place in shape.places {
-    // The second province on a path says nothing about its neighbors.
+    // An ignored name says nothing about its neighbors, and nor does the second province on a path.
+    if ignored[place.name] { continue }
     if kinds[number] is some(kind) and round.is_above[kind][number] { continue }
     siblings = Circle.siblings(place.parent)
     cousins = Circle.cousins(round.patterns[number])

@@ -7,9 +7,9 @@ import ./outline { Outline, PlaceNumber }
 // Volunteers who file in different orders nest far more paths than one in this many.
 const paths_per_stray = 10
 
-// Two names are peers if their shallowest places are equally deep. Returns the places that are
-// below a peer, or none of them if there are enough to be someone's way of filing.
-pub fn find(shape: Outline) -> Set<PlaceNumber> {
+// Returns the places that are below a peer, or none of them if they're someone's way of filing.
+// Two names are peers if neither is ignored, and their shallowest places are equally deep.
+pub fn find(shape: Outline, ignored: [Bool]) -> Set<PlaceNumber> {
   depths = shallowest_depths(shape)
   folders = count_in_branches(shape, _ => true)
   ends = count_in_branches(shape, place => place.children.is_empty())
@@ -19,9 +19,10 @@ pub fn find(shape: Outline) -> Set<PlaceNumber> {
   var with_name = List.filled(shape.names.size, 0), with_peer = List.filled(shape.names.size, 0)
   for number, place in shape.places {
     with_name[place.name] += folders[number]
-    peer = shape.names_above(number)
-        .first_where(name => name != place.name and depths[name] == depths[place.name])
-      else continue
+    if ignored[place.name] { continue }
+    peer = shape.names_above(number).first_where(
+      name => name != place.name and not ignored[name] and depths[name] == depths[place.name]
+    ) else continue
     strays.add(number)
     for name in [place.name, peer] { with_peer[name] += folders[number] }
   }

@@ -227,6 +227,18 @@ test "hand-edited joins that would override a label stop every command" with sce
   })
 }
 
+test "inference can't override the label of a name that's joined by hand" with scenarios {
+  with_shelf(["Hue/a", "2023/b"], () => {
+    write_file(
+      "s/.shelf-labels.json",
+      `{"names": [{"name": "Hue", "kind": "tỉnh", "joined_to": "Huế"}, {"name": "Huế"}]}`,
+    )
+
+    _ = output("label năm 2023")
+    expect output("survey").ends_with("tỉnh\n  Huế  1  staff label; includes Hue\n")
+  })
+}
+
 test "the survey shows a joined name's own label while another one counts" with scenarios {
   with_shelf(["Huế/a"], () => {
     write_file(

@@ -64,6 +64,11 @@ pub fn Catalog.standing(self, label: Id) -> Standing {
   claim if @staff.role_of(label) is some(:kind(kind)) { result == :labelled(kind) }
   claim if @staff.role_of(label) is some(:ignored) { result is :ignored }
 
+  // A label is only left to inference if staff have said nothing of any name that's under it.
+  claim every name, _ in @staff.roles {
+    if @staff.label_of(name) == label { result is :labelled(_) | :ignored }
+  }
+
   match @staff.role_of(label) {
     some(:kind(kind)) => :labelled(kind)
     some(:ignored) => :ignored

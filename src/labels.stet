@@ -23,6 +23,10 @@ pub type Labels {
 }
   // Joins never form a chain or a cycle, so one lookup finds a name's label.
   claim every _, target in @joins { not @joins.has(target) }
+  // A name with a role is never listed under one that has none, and so left to inference.
+  claim every name, target in @joins {
+    if @roles.has(name) { @roles.has(target) }
+  }
 
 pub data Conflict { first: Role, second: Role }
 

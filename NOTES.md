@@ -7,9 +7,9 @@
   flags a path with two labels of any one kind, such as two years.
 - **What is a "subject"?** Here it's any label or set of labels, such as a topic, or a topic in one
   province.
-- **Whose label counts when a joined name's differs?** If the labels file joins `Hue` straight to an
-  entry for `Huế`, then `Huế`'s label counts, even if it has none. A hand edit of that sort can't be
-  told from joining the two and then relabelling or unlabelling `Huế`, so it isn't refused.
+- **Whose label counts when a joined name's differs?** If the labels file joins `Hue` straight to
+  `Huế`, and both have labels, then `Huế`'s counts. A hand edit of that sort can't be told from
+  joining the two and then relabelling `Huế`, so it isn't refused.
 
 ## Rules that must always hold
 1. What staff said about a name stands, whatever the folders suggest.
@@ -36,6 +36,7 @@
 - Names that staff labelled differently can't be joined. If only one has a label, both get it.
 - A name that's split off goes back to the label that it was itself given, if any. The name that it
   was listed under keeps its label. Splitting that name frees all the names under it.
+- Unlabelling a name also removes the labels of all the names that are joined with it.
 - The survey mentions a joined name's own label if it isn't the one that counts.
 - Staff may label a name that no folder has yet. The survey lists such labels.
 - Choosing two provinces finds the paths that name both, and not those that name either.
@@ -43,6 +44,6 @@
 - Control characters and bytes that aren't UTF-8 are printed as U+FFFD, except by `find -0`.
 - A damaged labels file stops every command, and is never overwritten.
 - A hand-edited labels file may have joins that form a chain or a cycle, or lead to a name with no
-  entry. They're read as `join` commands, and if one would override a label, the file is damaged.
+  label. They're read as `join` commands, and if one would override a label, the file is damaged.
 - The labels file may be a link to a file outside the shelf. It counts as damaged if it's a link to
   a file on the shelf or to nothing, or if it's a pipe or a folder.

@@ -61,8 +61,7 @@ pub fn Labels.set_role(edit self, name: Id, role: Role?) {
     @roles[label] = given
     @roles[name] = given
   } else {
-    _ = @roles.swap_remove(label)
-    _ = @roles.swap_remove(name)
+    @roles.retain((each, _) => (@joins.get(each) else each) != label)
   }
 }
 
@@ -112,6 +111,7 @@ pub fn Labels.join(edit self, name: Id, other: Id) {
 // Puts back the joins that were saved. Unlike `join`, it passes no role on.
 pub fn Labels.restore_joins(edit self, take joins: Map<Id, Id>) {
   proved require every _, target in joins { not joins.has(target) }
+  proved require every name, target in joins { @roles.has(target) or not @roles.has(name) }
 
   @joins = joins
 }

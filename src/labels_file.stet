@@ -79,7 +79,7 @@ fn decode(contents: [u8]) -> Labels {
     if entry.joined_to is some(spelling) { joins[names.id(entry.name)] = staff.spell(spelling) }
   }
 
-  add_joins(edit staff, joins, Set.of(saved.names.map(entry => names.id(entry.name))))
+  add_joins(edit staff, joins)
   staff
 }
 
@@ -110,21 +110,21 @@ fn read_roles(entries: [Entry]) -> Labels {
 
 // A join that `encode` could have written is restored as it is. Any other was made by hand, so it's
 // done as the `join` command would do it, and can't override a role.
-fn add_joins(edit staff: Labels, joins: Map<Id, Id>, listed: Set<Id>) {
+fn add_joins(edit staff: Labels, joins: Map<Id, Id>) {
   claim if succeeds {
     every name, target in joins { staff.label_of(name) == staff.label_of(target) }
   }
 
   // Every name keeps its own role. That role counts too, unless the name is simply listed under
-  // another entry, as it is after staff join it and then relabel the other name.
+  // another that has a role, as it is after staff join the two and then relabel the other.
   claim every name: Id {
     if (old staff).roles.get(name) is some(role) {
       staff.roles.get(name) == role
-        and (staff.role_of(name) == role or simple_joins(joins, listed).has(name))
+        and (staff.role_of(name) == role or simple_joins(joins, (old staff).roles).has(name))
     }
   }
 
-  staff.restore_joins(simple_joins(joins, listed))
+  staff.restore_joins(simple_joins(joins, staff.roles))
   for name, target in joins {
     staff.join(target, name) catch _ {
       pair = "{staff.spelling_of(name)} to {staff.spelling_of(target)}"
@@ -133,11 +133,11 @@ fn add_joins(edit staff: Labels, joins: Map<Id, Id>, listed: Set<Id>) {
   }
 }
 
-// Returns the joins that aren't part of a chain or a cycle, and that lead to a listed name.
-fn simple_joins(joins: Map<Id, Id>, listed: Set<Id>) -> Map<Id, Id> {
+// Returns the joins that aren't part of a chain or a cycle, and that have no role to pass on.
+fn simple_joins(joins: Map<Id, Id>, roles: Map<Id, Role>) -> Map<Id, Id> {
   claim every name, target in result {
     joins.get(name) == target
-      and listed.has(target)
+      and (roles.has(target) or not roles.has(name))
       and not joins.has(target)
       and not joins.values().has(name)
   }
@@ -145,7 +145,7 @@ fn simple_joins(joins: Map<Id, Id>, listed: Set<Id>) -> Map<Id, Id> {
   targets = Set.of(joins.values())
   var simple = copy joins
   simple.retain((name, target) => {
-    listed.has(target) and not joins.has(target) and not targets.has(name)
+    (roles.has(target) or not roles.has(name)) and not joins.has(target) and not targets.has(name)
   })
 
   simple

@@ -88,7 +88,7 @@ fn kind_named(staff: Labels, name: Str) -> Text? {
   if staff.role_of(names.id(name)) is some(:kind(kind)) { kind.text } else { none }
 }
 
-test "a label survives a chain, a cycle, and a join to a name with no entry" {
+test "a label survives a chain, a cycle, and a join to a name with no entry or no label" {
   staff = edited(
     each(
       "a=x>b b>c c",
@@ -99,6 +99,7 @@ test "a label survives a chain, a cycle, and a join to a name with no entry" {
       "a=x>a b>a c>a",
       "a=x>c b>c",
       "b>c a=x>c",
+      "a=x>c b>c c",
     )
   )
 
@@ -109,7 +110,7 @@ test "a label survives a chain, a cycle, and a join to a name with no entry" {
 }
 
 test "such joins are refused if they would override a label" {
-  words = each("a=x>b b>c c=y", "a=x>b b=y>c c", "a=x>b b=y>a", "a=x>c b=y>c")
+  words = each("a=x>b b>c c=y", "a=x>b b=y>c c", "a=x>b b=y>a", "a=x>c b=y>c", "a=x>c b=y>c c")
   expect edited(words) fails Damaged { .. }
 }
 

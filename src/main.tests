@@ -243,7 +243,8 @@ test "the survey shows a joined name's own label while another one counts" with 
   with_shelf(["Huế/a"], () => {
     write_file(
       "s/.shelf-labels.json",
-      `{"names": [{"name": "Hue", "kind": "tỉnh", "joined_to": "Huế"}, {"name": "Huế"}]}`,
+      `{"names": [{"name": "Hue", "kind": "tỉnh", "joined_to": "Huế"},`
+        + `{"name": "Huế", "ignored": true}]}`,
     )
 
     expect output("survey").ends_with("  Huế  1  includes Hue (labelled tỉnh if it's split off)\n")

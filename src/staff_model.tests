@@ -97,7 +97,8 @@ pub fn Staff.after(self, command: Command) -> Staff? {
 }
 
 fn Staff.give(edit self, name: Name, role: Role) {
-  for each in [name, @label(name)] { @own[each] = role }
+  changed: List<Name> = if role is :unlabelled { @group(name) } else { [name, @label(name)] }
+  for each in changed { @own[each] = role }
 }
 
 fn Staff.join(edit self, first: Name, other: Name) -> Bool {

@@ -337,6 +337,14 @@ test "staff's word replaces a guess until they take it back" with scenarios {
   })
 }
 
+test "staff can correct the guess for a folder whose name is a space" with scenarios {
+  with_shelf(["Huế/a", " /b"], () => {
+    _ = output("label tỉnh Huế")
+    _ = output("ignore ' '")
+    expect output("browse --by tỉnh").ends_with("(no tỉnh) (1)\n   /b\n")
+  })
+}
+
 test "a label is shown as most folders spell it, or as the name that staff kept" with scenarios {
   with_shelf(["a/HUẾ/x", "b/Huế/x", "c/Huế/x", "d/Ha Noi/x"], () => {
     _ = output("label tỉnh huế")

@@ -345,6 +345,16 @@ test "staff can correct the guess for a folder whose name is a space" with scena
   })
 }
 
+test "staff can label any folder that the survey lists" with scenarios {
+  pieces: List<Str> = [" ", "\t", "\u{a0}", "\u{200b}", "\u{301}", "-", "\\", "\"", "Ế"]
+  name = "{each(pieces)}{each(pieces + [""])}"
+  with_shelf(["Huế/a", "{name}/b"], () => {
+    _ = output("label tỉnh Huế")
+    _ = output("label năm -- '{name}'")
+    expect output("browse --by năm").ends_with("/b\n(no năm) (1)\n  Huế/a\n")
+  })
+}
+
 test "a label is shown as most folders spell it, or as the name that staff kept" with scenarios {
   with_shelf(["a/HUẾ/x", "b/Huế/x", "c/Huế/x", "d/Ha Noi/x"], () => {
     _ = output("label tỉnh huế")

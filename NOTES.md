@@ -28,6 +28,7 @@
   `browse`, and never followed, even to a folder. The shelf itself may be a link.
 - Pipes, sockets, devices and anything whose name starts with a dot are left out.
 - Only folder names are labels. File names aren't. Empty folders count as evidence.
+- All names that are only whitespace are one name, which staff can type as `' '`.
 - A name has one kind across the whole shelf.
 - `Hòa` and `Hoà` have the accent on different letters, so they stay apart until they're joined.
 - A kind's name is matched as a folder's is, and shown in lower case.

@@ -1,5 +1,4 @@
 // The shelf's folders, each with the labels that its path names, and the kind of each label.
-import unicode
 import ./inference { Guess }
 import ./labels { Labels }
 import ./listing { Document, Listing }
@@ -52,7 +51,7 @@ fn choose_spellings(folders: [Folder], staff: Labels) -> Map<Id, Text> {
     label = folder.labels.last() else continue
     (_, name) = listing.split_path(folder.path)
     edit counts = uses.get_or_insert(label, Map())
-    if names.id(name) == label { counts.increment(unicode.nfc(unicode.trim(name))) }
+    if names.id(name) == label { counts.increment(names.tidy(name)) }
   }
 
   Map.of_pairs(uses.map((label, counts) => {

@@ -1,5 +1,4 @@
 // What staff have said about names: which kind each is, and which names are the same label.
-import unicode
 import ./names { Id, Kind }
 
 pub type Role = kind(Kind) | ignored
@@ -44,7 +43,7 @@ pub fn Labels.spelling_of(self, name: Id) -> Text {
 // Notes how staff spell a name, and returns its id.
 pub fn Labels.spell(edit self, spelling: Str) -> Id {
   name = names.id(spelling)
-  @spellings[name] = unicode.nfc(unicode.trim(spelling))
+  @spellings[name] = names.tidy(spelling)
   name
 }
 

@@ -5,11 +5,10 @@ import file_trees
 import io
 import printf
 import system
-import unicode
 import ./browse
 import ./labels_file
 import ./listing
-import ./names
+import ./names { KindSpelling, Spelling }
 import ./queries
 import ./report { Report }
 import ./scattered
@@ -39,14 +38,13 @@ type Command =
   | browse(names: List<Text>, Browse)  // narrow the catalog by these names, in any order
   | find(names: List<Text>, Find)  // print the paths of the documents filed under all these names
   | scattered(names: List<Text>)  // show the branches that a subject is spread over
-  | label(kind: Name, names: Names)  // say that these folder names are of this kind
+  | label(kind: KindSpelling, names: Names)  // say that these folder names are of this kind
   | ignore(names: Names)  // say that these names are of no kind
   | unlabel(names: Names)  // leave these names to inference again
-  | join(name: Name, others: Names)  // list the other names under the first
+  | join(name: Spelling, others: Names)  // list the other names under the first
   | split(names: Names)  // undo the joins of these names
 
-type Name = Text where is_name(it), "can't be blank or have a slash"
-type Names = List<Name> where it.size > 0
+type Names = List<Spelling> where it.size > 0
 
 data Browse {
   by: List<Text>,  // nest the documents by this kind; repeat it for each level
@@ -66,8 +64,6 @@ table Exit   | code: u8 {
   failed     | 2
   incomplete | 3
 }
-
-fn is_name(text: Str) -> Bool { not unicode.trim(text).is_empty() and not text.has('/') }
 
 fn warn(message: Str) {
   io.print_error("shelf: {printf.replace_control_chars(message)}")

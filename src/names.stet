@@ -11,12 +11,26 @@ pub Id is Equal
 // Ignores case, spaces at the ends and whether accents are composed, but not the accents.
 pub fn id(spelling: Str) -> Id { Id { text: unicode.name_key(spelling) } }
 
+// What staff may call a folder. That includes a blank name, since inference gives those kinds too.
+pub type Spelling = Text
+  where not it.is_empty() and not it.has('/'), "can't be empty or have a slash"
+
+// Returns the spelling to show or save: composed, and with no spaces at the ends unless it's blank.
+pub fn tidy(spelling: Str) -> Text {
+  trimmed = unicode.trim(spelling)
+  unicode.nfc(if trimmed.is_empty() { spelling } else { trimmed })
+}
+
 // A category that staff have named, such as "tỉnh". Its spellings are merged as a name's are.
 pub type Kind { pub readonly text: Text }
 
 pub Kind is Equal
 
 pub fn kind(spelling: Str) -> Kind { Kind { text: unicode.name_key(spelling) } }
+
+// What staff may call a kind.
+pub type KindSpelling = Text
+  where not unicode.trim(it).is_empty() and not it.has('/'), "can't be blank or have a slash"
 
 // Sorts by letters first and accents second, so that Đà Nẵng doesn't come after Yên Bái.
 pub fn sort_key(spelling: Str) -> (Text, Text) { (text_search.fold(spelling), spelling) }

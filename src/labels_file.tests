@@ -114,6 +114,10 @@ test "such joins are refused if they would override a label" {
   expect edited(words) fails Damaged { .. }
 }
 
+test "empty fields don't join names, or make a kind with no name" {
+  expect edited(each("Huế> Huệ>", "Huế=")) fails Damaged { .. }
+}
+
 // The name d never has an entry.
 const endings: List<Text> = ["", "=x", "=y"].flat_map(kind => {
   ["", ">a", ">b", ">c", ">d"].map(target => "{kind}{target}")

@@ -252,6 +252,22 @@ test "the survey shows a joined name's own label while another one counts" with 
   })
 }
 
+test "the labels file accepts the same names and kinds as the commands do" with scenarios {
+  text = each("", " ", "\u{a0}", "/", "a/", "a", " a ", "\u{200b}")
+  pairs: List<(Text, Text)> = [
+    ("ignore '?'", `{"name": "?", "ignored": true}`),
+    ("label '?' Huế", `{"name": "Huế", "kind": "?"}`),
+    ("join '?' Huế", `{"name": "Huế", "joined_to": "?"}`),
+  ]
+
+  (command, entry) = each(pairs)
+  with_shelf(["Huế/a"], () => {
+    typed = run_command("s {command.replace("?", text)}")
+    write_file("s/.shelf-labels.json", "\{\"names\": [{entry.replace("?", text)}]}")
+    expect run_command("s survey").exit_code == typed.exit_code
+  })
+}
+
 test "a name that no folder could have is refused" with scenarios {
   with_shelf(["a"], () => {
     expect run_command(each("s label tỉnh a/b", "s label ' ' a", "s label tỉnh")).exit_code == 2

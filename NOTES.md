@@ -43,7 +43,8 @@
 - Choosing two provinces finds the paths that name both, and not those that name either.
 - Two folders whose names differ only in spelling are two branches in `scattered`.
 - Control characters and bytes that aren't UTF-8 are printed as U+FFFD, except by `find -0`.
-- A damaged labels file stops every command, and is never overwritten.
+- A damaged labels file stops every command, and is never overwritten. It's damaged if it has a name
+  or a kind that the commands would refuse, such as an empty one.
 - A hand-edited labels file may have joins that form a chain or a cycle, or lead to a name with no
   label. They're read as `join` commands, and if one would override a label, the file is damaged.
 - The labels file may be a link to a file outside the shelf. It counts as damaged if it's a link to

@@ -3,7 +3,7 @@ import file_details
 import io
 import json { Json }
 import ./labels { Labels, Role }
-import ./names { Id }
+import ./names { Id, KindSpelling, Spelling }
 
 // Names are saved as they're spelled and not by id, so people can read the file, and it doesn't
 // depend on one version of Unicode's tables.
@@ -74,6 +74,7 @@ fn encode(staff: Labels) -> List<u8> {
 
 fn decode(contents: [u8]) -> Labels {
   saved = json.decode_saved<Saved>(contents) catch e { fail Damaged { reason: "{e}" } }
+  for entry in saved.names { entry.check_spellings() }
   var staff = read_roles(saved.names), joins = Map<Id, Id>()
   for entry in saved.names {
     if entry.joined_to is some(spelling) { joins[names.id(entry.name)] = staff.spell(spelling) }
@@ -149,6 +150,15 @@ fn simple_joins(joins: Map<Id, Id>, roles: Map<Id, Role>) -> Map<Id, Id> {
   })
 
   simple
+}
+
+// Refuses what the commands would. An empty `joined_to` would otherwise join all that have one.
+fn Entry.check_spellings(self) {
+  if Spelling.of(@name) is none
+      or (@joined_to is some(target) and Spelling.of(target) is none)
+      or (@kind is some(kind) and KindSpelling.of(kind) is none) {
+    fail Damaged { reason: "the entry for \"{@name}\" has an empty field or a slash" }
+  }
 }
 
 fn Entry.role(self) -> Role? {

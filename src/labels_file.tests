@@ -32,10 +32,16 @@ fn check_reads_back(spelling: Str) {
   var staff = Labels()
   name = staff.spell(spelling)
   staff.set_role(name, :kind(names.kind(spelling)))
+  if KindSpelling.of(spelling) is none {
+    expect decode(encode(staff)) fails Damaged { .. }
+    if Spelling.of(spelling) is none { return }
+    staff.set_role(name, :ignored)
+  }
+
   expect decode(encode(staff)).roles == staff.roles
 }
 
-test "any text reads back as the same name and the same kind" (text: Text) {
+test "any text that staff may type reads back as the same name and the same kind" (text: Text) {
   check_reads_back(text)
 }
 

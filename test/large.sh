@@ -23,6 +23,12 @@ for kind in p t y; do "$PROGRAM" s label $kind ${kind}1 > /dev/null; done
 "$PROGRAM" s scattered p7 | grep / | expect_count $((1 + 8 + 20 * 8)) scattered
 "$PROGRAM" s scattered | grep branches | expect_count $((63 + 20 + 8)) overview
 
+# Each week shares one case with the next, so a kind has to spread along the whole chain.
+awk 'BEGIN { for (n = 0; n < 20000; n++) printf "calls/w%d/c%d\ncalls/w%d/c%d\n", n, n, n, n + 1 }' |
+  xargs mkdir -p
+"$PROGRAM" calls label case c0 > /dev/null
+timeout 30 "$PROGRAM" calls survey | grep '^  c.*inferred' | expect_count 20000 chain
+
 # This path is longer than the 4,096 bytes that a system call takes.
 mkdir -p "deep/$(seq -s / 1000 1999)"
 ln -s nowhere link

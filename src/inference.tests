@@ -141,3 +141,27 @@ test "an ignored archive changes no guess, wherever it is" (more: Filings, picks
     }
   }
 }
+
+// In each week, < is the case that it shares with the week before, and > with the week after.
+test "a long chain is followed quickly, and only cases are taken for cases" {
+  week = each("w/< w/>", "w/</forms w/>/forms", "w/y1/< w/y2/>", "w/< w/> w/old w/>/forms")
+  paths = List.filled_by(10_000, n => {
+    week.replace("w", "w{n}").replace("<", "c{n}").replace(">", "c{n + 1}")
+  })
+
+  cases = List.filled_by(10_000, n => "c{n + 1}").sorted().map(name => "{name}=c")
+  expect guessed(paths.join(" "), "c0=c y1=y y2=y old") == cases.join(" ")
+}
+
+test "a chain stops at a name that's nested with it" {
+  ending = each("z/x z/x/end/a z/x/end/b", "z/x a/end/x b/end/x", "z/c38/end z/c38/x")
+  chain = List.filled_by(40, n => "w{n}/c{n} w{n}/c{n + 1}").join(" ")
+  words = guessed("{chain} w39/end z/end {ending}", "c0=c t1=t").words().list()
+  expect words.has("end=c") and not words.has("x=c")
+}
+
+test "two kinds that spread along one chain meet in a tie" {
+  chain = List.filled_by(100, n => "w{n}/c{n} w{n}/c{n + 1}").join(" ")
+  words = guessed(chain, "c0=a c100=b").words().list()
+  expect words.size == 98 and words.has("c49=a") and words.has("c51=b")
+}

@@ -19,6 +19,10 @@ pub table Clue  | strength: Int | wording: Str {
 
 pub data Guess { kind: Kind, clue: Clue, witness: Id }
 
+// A round goes over the whole shelf, and takes a kind just one step along a chain, such as weeks
+// that each share a case with the next. So after this many, a round follows chains to their ends.
+const short_rounds = 16
+
 // A position in the list of the kinds that staff have used.
 type KindNumber = Int
 
@@ -44,6 +48,8 @@ data Round {
   is_above: List<List<Bool>>,
   is_below: List<List<Bool>>,
   patterns: List<Int>,
+  // The names in each circle of siblings or cousins.
+  members: Map<Circle, Set<NameNumber>> = Map(),
   // One known name of each kind in a circle. A key with contents covers only the places that have
   // those, and one without covers them all.
   witnesses: Map<(Circle, KindNumber?), Map<KindNumber, NameNumber>> = Map(),
@@ -71,14 +77,16 @@ pub fn infer(as_filed: Outline, staff: Labels) -> Map<Id, Guess> {
     if edit open.get(place.name) is some(places) { places.push(number) }
   }
 
-  var guesses = Map<Id, Guess>()
+  var guesses = Map<Id, Guess>(), rounds = 0
   loop {
-    round = Round(shape, known, ignored, kinds.size)
-    winners =
+    var round = Round(shape, known, ignored, kinds.size)
+    elected =
       open.filter_map((name, places) => round.elect(shape, places).map(vote => (name, vote)))
-    strongest = winners.map(((_, vote)) => vote.clue.strength).max() else return guesses
-    for (name, vote) in winners {
-      if vote.clue.strength < strongest { continue }
+    strongest = elected.map(((_, vote)) => vote.clue.strength).max() else return guesses
+    var winners = Map.of_pairs(elected.filter(((_, vote)) => vote.clue.strength == strongest))
+    rounds += 1
+    if rounds > short_rounds { round.follow_chains(shape, open, edit winners) }
+    for name, vote in winners {
       known[name] = vote.kind
       _ = open.swap_remove(name)
       guesses[shape.names.key_at(name)] = Guess {
@@ -104,29 +112,39 @@ fn Round.new(shape: Outline, known: [KindNumber?], ignored: [Bool], kind_count: 
     kinds,
   }
 
-  var members = Map<Circle, Set<NameNumber>>()
   for number, place in shape.places {
     // An ignored name says nothing about its neighbors, and nor does the second province on a path.
     if ignored[place.name] { continue }
     if kinds[number] is some(kind) and round.is_above[kind][number] { continue }
     siblings = Circle.siblings(place.parent)
     cousins = Circle.cousins(round.patterns[number])
-    for circle in [siblings, cousins] { members.get_or_insert(circle, Set()).add(place.name) }
+    for circle in [siblings, cousins] { round.members.get_or_insert(circle, Set()).add(place.name) }
 
     kind = kinds[number] else continue
     for circle in [siblings, cousins, :level(place.depth), round.widest_circle(place)] {
       for contents in [none, round.contents[number]] {
-        _ = round.witnesses.get_or_insert((circle, contents), Map()).get_or_insert(kind, place.name)
+        round.add_witness(circle, contents, kind, place.name)
       }
     }
   }
 
-  for circle, group in members {
-    witnesses = round.witnesses.get((circle, none)) else continue
-    if witnesses.size > 1 or shape.any_nested(group) { round.mixed.add(circle) }
-  }
-
+  for circle in round.members.keys() { round.note_if_mixed(shape, circle) }
   round
+}
+
+fn Round.add_witness(
+  edit self,
+  circle: Circle,
+  contents: KindNumber?,
+  kind: KindNumber,
+  name: NameNumber,
+) {
+  _ = @witnesses.get_or_insert((circle, contents), Map()).get_or_insert(kind, name)
+}
+
+fn Round.note_if_mixed(edit self, shape: Outline, circle: Circle) {
+  witnesses = @witnesses.get((circle, none)) else return
+  if witnesses.size > 1 or shape.any_nested(@members[circle]) { @mixed.add(circle) }
 }
 
 fn find_above(shape: Outline, kinds: [KindNumber?], kind: KindNumber) -> List<Bool> {
@@ -184,6 +202,45 @@ fn number_patterns(shape: Outline, kinds: [KindNumber?]) -> List<Int> {
   }
 
   patterns
+}
+
+// Makes each winner a witness in its circles that had none, and adds the names that then win too.
+fn Round.follow_chains(
+  edit self,
+  shape: Outline,
+  open: Map<NameNumber, List<PlaceNumber>>,
+  edit winners: Map<NameNumber, Vote>,
+) {
+  var waiting = winners.keys(), tried = Set.of(waiting)
+  while not waiting.is_empty() {
+    var reached = Set<Circle>()
+    for name in waiting {
+      for place in open[name] {
+        // This round hasn't seen the winners above a place, so that one is left for the next.
+        if shape.names_above(place).any(other => winners.has(other)) { continue }
+        if @is_above[winners[name].kind][place] { continue }
+        for circle in [Circle.siblings(shape.places[place].parent), :cousins(@patterns[place])] {
+          if @witnesses.has((circle, none)) and not reached.has(circle) { continue }
+          reached.add(circle)
+          @add_witness(circle, none, winners[name].kind, name)
+        }
+      }
+    }
+
+    waiting.clear()
+    for circle in reached { @note_if_mixed(shape, circle) }
+    for circle in reached {
+      for name in @members[circle] {
+        places = open.get(name) else continue
+        if tried.add(name)
+            and @elect(shape, places) is some(vote)
+            and vote.clue is :sibling | :cousin {
+          winners[name] = vote
+          waiting.push(name)
+        }
+      }
+    }
+  }
 }
 
 // Returns the best vote for the kind that most of a name's votes agree on. There's none if more of

@@ -205,6 +205,7 @@ fn number_patterns(shape: Outline, kinds: [KindNumber?]) -> List<Int> {
 }
 
 // Makes each winner a witness in its circles that had none, and adds the names that then win too.
+// A name that shares a path with a winner is left for the next round, which will take that in.
 fn Round.follow_chains(
   edit self,
   shape: Outline,
@@ -216,9 +217,8 @@ fn Round.follow_chains(
     var reached = Set<Circle>()
     for name in waiting {
       for place in open[name] {
-        // This round hasn't seen the winners above a place, so that one is left for the next.
-        if shape.names_above(place).any(other => winners.has(other)) { continue }
-        if @is_above[winners[name].kind][place] { continue }
+        tried.extend(shape.names_above(place))
+        if is_under(shape, place, winners) or @is_above[winners[name].kind][place] { continue }
         for circle in [Circle.siblings(shape.places[place].parent), :cousins(@patterns[place])] {
           if @witnesses.has((circle, none)) and not reached.has(circle) { continue }
           reached.add(circle)
@@ -232,15 +232,18 @@ fn Round.follow_chains(
     for circle in reached {
       for name in @members[circle] {
         places = open.get(name) else continue
-        if tried.add(name)
-            and @elect(shape, places) is some(vote)
-            and vote.clue is :sibling | :cousin {
+        if not tried.add(name) or places.any(place => is_under(shape, place, winners)) { continue }
+        if @elect(shape, places) is some(vote) and vote.clue is :sibling | :cousin {
           winners[name] = vote
           waiting.push(name)
         }
       }
     }
   }
+}
+
+fn is_under(shape: Outline, place: PlaceNumber, winners: Map<NameNumber, Vote>) -> Bool {
+  shape.names_above(place).any(name => winners.has(name))
 }
 
 // Returns the best vote for the kind that most of a name's votes agree on. There's none if more of

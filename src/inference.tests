@@ -154,7 +154,12 @@ test "a long chain is followed quickly, and only cases are taken for cases" {
 }
 
 test "a chain stops at a name that's nested with it" {
-  ending = each("z/x z/x/end/a z/x/end/b", "z/x a/end/x b/end/x", "z/c38/end z/c38/x")
+  ending = each(
+    "z/x z/x/end/a z/x/end/b",
+    "z/x a/end/x b/end/x",
+    "z/c38/end z/c38/x",
+    "z/x/c30/a z/x/c30/b",
+  )
   chain = List.filled_by(40, n => "w{n}/c{n} w{n}/c{n + 1}").join(" ")
   words = guessed("{chain} w39/end z/end {ending}", "c0=c t1=t").words().list()
   expect words.has("end=c") and not words.has("x=c")

@@ -80,6 +80,10 @@ pub fn Catalog.kind_of(self, label: Id) -> Kind? {
   claim if @staff.role_of(label) is some(:kind(kind)) { result == kind }
   claim if @staff.role_of(label) is some(:ignored) { result is none }
 
+  // A guess that the survey shows is also the kind that's browsed by and flagged.
+  claim if @standing(label) is :inferred(guess) { result == guess.kind }
+  claim if @standing(label) is :unplaced { result is none }
+
   match @standing(label) {
     :labelled(kind) => kind
     :inferred(guess) => guess.kind

@@ -55,6 +55,11 @@ pub fn Labels.set_role(edit self, name: Id, role: Role?) {
     if @label_of(other) != @label_of(name) { @role_of(other) == (old self).role_of(other) }
   }
 
+  // Nor does a name under another label lose the role that it would have after a split.
+  claim every other: Id {
+    if @label_of(other) != @label_of(name) { @roles.get(other) == (old @roles).get(other) }
+  }
+
   label = @label_of(name)
   if role is some(given) {
     @roles[label] = given

@@ -116,6 +116,12 @@ fn add_joins(edit staff: Labels, joins: Map<Id, Id>) {
     every name, target in joins { staff.label_of(name) == staff.label_of(target) }
   }
 
+  // A name that's in no join stays a label by itself.
+  claim every name, target in staff.joins {
+    (joins.has(name) or joins.values().has(name))
+      and (joins.has(target) or joins.values().has(target))
+  }
+
   // Every name keeps its own role. That role counts too, unless the name is simply listed under
   // another that has a role, as it is after staff join the two and then relabel the other.
   claim every name: Id {

@@ -31,6 +31,16 @@ pub fn read_shelf(shelf: Path) -> Listing {
 fn Listing.add(edit self, entry: file_trees.WalkEntry) {
   claim fails == (entry.event is :failed(_) | :found(:unknown))
 
+  // Each folder, file or link that the walk reports is recorded.
+  spec found = system.escaped_name(entry.relative_path)
+  claim if entry.event is :found(:folder) { @folders.has(found) }
+  claim if entry.event is :found(:file | :link) {
+    (@folders.get(split_path(found).0) else []).has(Document {
+      name: split_path(found).1,
+      is_link: entry.event is :found(:link),
+    })
+  }
+
   path = system.decode_file_name(entry.relative_path)
   match entry.event {
     :found(:folder) => @folders[path] = []

@@ -10,6 +10,19 @@
 - **Whose label counts when a joined name's differs?** If the labels file joins `Hue` straight to
   `Huế`, and both have labels, then `Huế`'s counts. A hand edit of that sort can't be told from
   joining the two and then relabelling `Huế`, so it isn't refused.
+- **Does one folder called `Hà Nội - Huế` name two provinces?** Here it's one label, so it isn't
+  flagged or listed under either. Only nested folders are. The alternative is to let staff say that
+  a name stands for several.
+- **Should `split` take back a label that `join` passed on?** If `Huế` is a province, a mistaken
+  `join Thuế Huế` leaves `Thuế` labelled as one after the split, until it's unlabelled. The
+  alternative is to record which labels were only passed on.
+- **May the labels file be a link?** Here it may, so that shelves can share labels. So an advice
+  file can still be opened, against rule 5, through a hard link, a link that's swapped in just after
+  the check, or a link to an outside file that a document also links to. That outside file is
+  rewritten only if it's a valid labels file. The alternative is to refuse all links.
+- **Do staff have separate accounts?** The labels file gets its first writer's usual permissions, so
+  colleagues may need a `chmod g+rw` on it, which later saves keep. The alternative is to copy the
+  shelf's permissions. Saves take turns on one machine, but may not across a network share.
 
 ## Rules that must always hold
 1. What staff said about a name stands, whatever the folders suggest.

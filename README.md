@@ -21,7 +21,7 @@ Build it on Linux with `stet release -o out/shelf`, and put out/ on your PATH.
 
     shelf advice browse 'Đất đai' Huế      # the documents, and what else to narrow by
     shelf advice browse --by năm --by tỉnh # the shelf as if everyone had filed it that way
-    shelf advice scattered                 # the labels that are in several branches
+    shelf advice scattered                 # each kind's labels that are in several branches
     shelf advice scattered 'Đất đai'       # the branches of one subject
     shelf advice find -0 Huế | xargs -0 ls -l
 
@@ -45,16 +45,19 @@ That covers one path, or up to one in ten, where the volunteers otherwise file i
 Elsewhere such a path can leave a province unplaced, and then it isn't flagged until you label that.
 
 Spelling plays no part, so a stray `Mẫu đơn` among the years is taken for a year. Guesses are least
-sure on a small shelf where everyone shares the top folder. Read the survey, and add examples.
+sure on a small shelf where everyone shares the top folder. Provinces and years that sit side by
+side and both hold topics may be left unplaced or mixed up. Read the survey, and add examples.
 
 ## What's proved, and what's tested
 
 Proved, each with where its proof stops:
 - **Staff's word stands.** The catalog gives a name the kind that staff gave it, or none if they
-  ignored it, whatever was inferred. `label`, `ignore` and `unlabel` apply to every name that's
-  given, and leave other labels alone. `join` lists all its names under the first one's label, and
-  never overrides a staff label, and each of its steps merges just two labels. `split` frees each
-  name, with its own label. These proofs are about one command, in memory.
+  ignored it, whatever was inferred. Joined names are never left to inference while one of them has
+  a staff label, but if their labels differ, that of the name they're listed under counts. `label`,
+  `ignore` and `unlabel` apply to every name that's given, and leave other labels alone. `join`
+  lists all its names under the first one's label, and never overrides a staff label, and each of
+  its steps merges just two labels. `split` frees each name, with its own label. These proofs are
+  about one command, in memory.
 - **Loading drops no label.** Each entry of the labels file keeps its own label, and a chain, a
   cycle or a join to a missing entry can't override one. Parsing the JSON and collecting its joins
   are only tested, as is that a sound file is accepted.
@@ -70,8 +73,9 @@ Proved, each with where its proof stops:
   subject's branch is the shortest start of a path that names the whole subject. Other counts, and
   the printing of all these lists, flags and counts, are only tested.
 - **Advice files are left alone.** The program lists folders and looks at names, and the only file
-  that it reads or writes is .shelf-labels.json. This trusts Stet's file library. Whether that file
-  is a link to an advice file is checked at run time, just before each use.
+  that it reads or writes is .shelf-labels.json. This trusts Stet's file library. The proof doesn't
+  cover where that name leads. A symbolic link that ends on the shelf is refused at run time, just
+  before each use, but other links are followed (see NOTES.md).
 - **A partial answer isn't a success.** Once the listing meets something that it can't read, the
   program can't exit with 0 or 1. That the walk passes on every failure is only tested, as are the
   warning and the choice between 2 and 3.
@@ -79,7 +83,8 @@ Proved, each with where its proof stops:
 Checked at run time: it can read only the shelf and the labels file, and write only the labels file.
 
 Only tested:
-- Inference, on examples and made-up shelves.
+- Inference, on examples and made-up shelves. So a path is only sure to be flagged if staff have
+  labelled both of its provinces.
 - That composed and decomposed letters match and other accents don't, for every Vietnamese vowel.
 - Runs of staff commands, each saved and read back, against a model (src/staff_model.tests).
 - What `find`, `browse` and `scattered` print, and the survey's counts and flags, against a model

@@ -1,29 +1,5 @@
 # Notes
 
-## Open questions
-- **Does case tell two names apart?** The spec only speaks of accents. Here `HÀ NỘI`, `Hà Nội` and
-  `hà nội ` are one label, since case and spaces at the ends are ignored.
-- **Is only a second province flagged?** The program isn't told which kind means "province", so it
-  flags a path with two labels of any one kind, such as two years.
-- **What is a "subject"?** Here it's any label or set of labels, such as a topic, or a topic in one
-  province.
-- **Whose label counts when a joined name's differs?** If the labels file joins `Hue` straight to
-  `Huế`, and both have labels, then `Huế`'s counts. A hand edit of that sort can't be told from
-  joining the two and then relabelling `Huế`, so it isn't refused.
-- **Does one folder called `Hà Nội - Huế` name two provinces?** Here it's one label, so it isn't
-  flagged or listed under either. Only nested folders are. The alternative is to let staff say that
-  a name stands for several.
-- **Should `split` take back a label that `join` passed on?** If `Huế` is a province, a mistaken
-  `join Thuế Huế` leaves `Thuế` labelled as one after the split, until it's unlabelled. The
-  alternative is to record which labels were only passed on.
-- **May the labels file be a link?** Here it may, so that shelves can share labels. So an advice
-  file can still be opened, against rule 5, through a hard link, a link that's swapped in just after
-  the check, or a link to an outside file that a document also links to. That outside file is
-  rewritten only if it's a valid labels file. The alternative is to refuse all links.
-- **Do staff have separate accounts?** The labels file gets its first writer's usual permissions, so
-  colleagues may need a `chmod g+rw` on it, which later saves keep. The alternative is to copy the
-  shelf's permissions. Saves take turns on one machine, but may not across a network share.
-
 ## Rules that must always hold
 1. What staff said about a name stands, whatever the folders suggest.
 2. A name is one label whether its accents are composed or decomposed. Names with different accents
@@ -41,13 +17,18 @@
   `browse`, and never followed, even to a folder. The shelf itself may be a link.
 - Pipes, sockets, devices and anything whose name starts with a dot are left out.
 - Only folder names are labels. File names aren't. Empty folders count as evidence.
+- One folder name is one label, even `Hà Nội - Huế`.
+- Case, and spaces at the ends, don't tell names apart.
 - All names that are only whitespace are one name, which staff can type as `' '`.
 - A name has one kind across the whole shelf.
+- A path with two labels of any one kind is flagged, such as one with two years.
+- A subject is any set of labels, such as a topic, or a topic in one province.
 - `Hòa` and `Hoà` have the accent on different letters, so they stay apart until they're joined.
 - A kind's name is matched as a folder's is, and shown in lower case.
 - A label is shown as most of its folders spell it. Joined names are shown as the first one given
   to `join`.
 - Names that staff labelled differently can't be joined. If only one has a label, both get it.
+- Where joined names' labels differ, that of the name they're listed under counts.
 - A name that's split off goes back to the label that it was itself given, if any. The name that it
   was listed under keeps its label. Splitting that name frees all the names under it.
 - Unlabelling a name also removes the labels of all the names that are joined with it.
@@ -62,3 +43,6 @@
   label. They're read as `join` commands, and if one would override a label, the file is damaged.
 - The labels file may be a link to a file outside the shelf. It counts as damaged if it's a link to
   a file on the shelf or to nothing, or if it's a pipe or a folder.
+- The file that such a link leads to counts as labels, and not as advice, even if a document also
+  links to it.
+- Saves take turns on one machine, but may not across a network share.

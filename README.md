@@ -29,6 +29,9 @@ To correct a guess, `label` the name, or `ignore` it if it's of no kind. `unlabe
 labels and joins. They're saved in .shelf-labels.json at the top of the shelf. The catalog is built
 afresh for each command, which takes about 4 seconds for 200,000 documents in 180,000 folders.
 
+One folder name is one label. So a folder called `Hà Nội - Huế` isn't flagged, or listed under
+either province, as `Hà Nội/Huế/` is.
+
 It exits with 1 if a name or a kind isn't on the shelf, 2 for any other error, and 3 if it answered
 but part of the shelf couldn't be read.
 

@@ -275,6 +275,36 @@ test "a name that no folder could have is refused" with scenarios {
   })
 }
 
+const labels_path: Path = "s/.shelf-labels.json"
+const staff_group = 50
+
+data Access { mode: Int, group: Int }
+
+fn set_access(path: Path, mode: Int, group: Int = staff_group) {
+  scenarios.main_host().run_function(() => {
+    file_details.chown(path, none, group)
+    file_details.chmod(path, mode)
+  })
+}
+
+fn access_to(path: Path) -> Access? {
+  found = try scenarios.main_host().run_function(() => file_details.metadata(path, follow: true))
+  Access { mode: found.mode, group: found.group }
+}
+
+fn set_umask(mask: Int) {
+  scenarios.main_host().edit_disk(disk => disk.default_umask = mask)
+}
+
+test "the first person to save a label leaves the file open to the shelf's group" with scenarios {
+  with_shelf(["Huế/a"], () => {
+    set_access("s", 0o2775)
+    set_umask(0o022)
+    _ = output("label tỉnh Huế")
+    expect access_to(labels_path) == Access { mode: 0o664, group: staff_group }
+  })
+}
+
 table Concurrent | arguments: Str {
   label          | "s label tỉnh Huế"
   ignore         | "s ignore Hue"

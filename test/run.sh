@@ -29,3 +29,15 @@ ln -s ../other/.shelf-labels.json s/.shelf-labels.json
 "$PROGRAM" s label tỉnh Hue | expect 'Hue: labelled tỉnh, listed under Huế\n'
 "$PROGRAM" s browse Hue |
   expect 'Huế: 3 documents\n\nDocuments\n  Huế/a\n  Huế/loop  (link)\n  Huế/out  (link)\n'
+
+# A new labels file gets its folder's group and permissions. Only root can try any group.
+for modes in 2775:664 775:664 777:666 770:660 700:600; do
+  for mask in 000 022 077; do
+    top=top-$modes-$mask
+    mkdir "$top"
+    if [ "$(id -u)" = 0 ]; then chgrp 50 "$top"; fi
+    chmod "${modes%:*}" "$top"
+    (umask $mask && "$PROGRAM" "$top" label tỉnh Huế > /dev/null)
+    stat -c '%a %g' "$top/.shelf-labels.json" | expect '%s %s\n' "${modes#*:}" "$(stat -c %g "$top")"
+  done
+done

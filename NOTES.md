@@ -11,6 +11,8 @@
 6. A saved label is never lost to a crash, or to a colleague who saves at the same time.
 7. If part of the shelf can't be read, the program says so, and doesn't pass off the rest as the
    whole.
+8. Outside a sticky folder, colleagues who can write to the shelf through its group can all read and
+   save a new labels file, whichever of them saved first.
 
 ## Other rules
 - A document is a regular file or a symbolic link. A link is listed where it's filed, marked in
@@ -37,6 +39,9 @@
 - Choosing two provinces finds the paths that name both, and not those that name either.
 - Two folders whose names differ only in spelling are two branches in `scattered`.
 - Control characters and bytes that aren't UTF-8 are printed as U+FFFD, except by `find -0`.
+- If a new labels file can't get the top folder's group, its group gets just what everyone else does.
+- A first saver who doesn't own the top folder also gets what its group does, so 570 gives 660.
+- On a disk that has no groups or permissions, labels are saved all the same.
 - A damaged labels file stops every command, and is never overwritten. It's damaged if it has a name
   or a kind that the commands would refuse, such as an empty one.
 - A hand-edited labels file may have joins that form a chain or a cycle, or lead to a name with no

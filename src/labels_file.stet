@@ -1,9 +1,14 @@
 // Saves staff's labels at the top of the shelf, where everyone who uses it shares them.
+import backoff { Backoff }
+import file_changes { PendingFile, SaveOptions }
 import file_details
 import io
 import json { Json }
+import system { Disk, FsError }
+import unix { FileControl, FileInfo, Metadata }
 import ./labels { Labels, Role }
 import ./names { Id, KindSpelling, Spelling }
+import ./permissions
 
 // Names are saved as they're spelled and not by id, so people can read the file, and it doesn't
 // depend on one version of Unicode's tables.
@@ -48,15 +53,74 @@ pub fn load(shelf: Path) -> Labels {
 // Changes the saved labels and returns them. Other runs wait their turn, and if `edit_labels` fails
 // or the file is damaged, nothing is saved.
 pub fn change<E>(shelf: Path, edit_labels: fn(edit Labels) fails E) -> Labels {
+  var retries = Backoff(max_attempts: 8, first_delay: 10ms)
+  loop {
+    return try_change(shelf, edit_labels) catch io.Error(e) {
+      if e.reason is :changed and retries.wait() { continue }
+      fail e
+    }
+  }
+}
+
+fn try_change<E>(shelf: Path, edit_labels: fn(edit Labels) fails E) -> Labels {
+  path = locate(shelf)
   var staff = Labels()
-  io.update(locate(shelf), contents => {
-    staff = if contents is some(saved) { decode(saved) } else { Labels() }
+  if not io.exists(path) {
+    edit_labels(edit staff)
+    if create(path, encode(staff)) { return staff }
+  }
+
+  io.update(path, contents => {
+    // Only `create` may make the file. It's missing if it was just removed, or its maker gave up.
+    staff = decode(contents else fail io.error(path, :changed))
     edit_labels(edit staff)
     encode(staff)
   })
 
   staff
 }
+
+// Makes the labels file, or returns false if another run got there first. It's shared before it
+// gets its name, so a crash can't leave one that locks colleagues out.
+fn create(path: Path, contents: [u8]) -> Bool {
+  file_details.with_parent(path, (top, name) => {
+    file_changes.with_uncommitted_file_in(top, name, SaveOptions { overwrite: :nothing }, draft => {
+      share(draft, file_details.metadata_of(top))
+      if Disk.write_at(draft.file, 0, contents) is :failed(reason) { fail reason }
+      draft.commit()
+    })
+  }) catch io.Error { reason: :exists | :busy, .. } {
+    return false
+  }
+
+  true
+}
+
+// Gives the draft the top folder's group and permissions, as far as this user and this disk can.
+// It calls the ports, since file_details doesn't take a draft.
+fn share(draft: PendingFile, top: Metadata) {
+  if FileControl.chown_in(draft.file, "", none, top.group) is :failed(reason) {
+    if not is_refusal(reason) { fail reason }
+  }
+
+  made = match FileInfo.stat_of(draft.file) {
+    :ok(found) => found
+    :failed(reason) => fail reason
+  }
+
+  mode = permissions.new_file_mode(
+    top.mode,
+    same_owner: made.user == top.user,
+    same_group: made.group == top.group,
+  )
+
+  if FileControl.chmod_in(draft.file, "", mode) is :failed(reason) {
+    if not is_refusal(reason) { fail reason }
+  }
+}
+
+// Tells a change that can't be made here from one that met a failing disk.
+fn is_refusal(reason: FsError) -> Bool { reason is :denied | :unsupported | :invalid }
 
 fn encode(staff: Labels) -> List<u8> {
   var mentioned = Set.of(staff.roles.keys())

@@ -1,10 +1,12 @@
 // The command line, and all that the program prints.
 import cli
+import file_changes
 import file_details
 import file_trees
 import io
 import printf
-import system
+import system { Disk }
+import unix { FileControl, FileInfo }
 import ./browse
 import ./labels_file
 import ./listing
@@ -16,7 +18,7 @@ import ./survey
 import ./teaching { teach }
 
 // No advice file is opened, changed or moved. The program only lists folders and looks at names,
-// apart from reading and updating the labels file.
+// apart from reading, creating and updating the labels file.
 claim never uses files except [
   io.Folder.open_to_read,
   file_trees.walk_in,
@@ -25,10 +27,28 @@ claim never uses files except [
   io.is_within,
   io.read,
   io.update,
+  io.exists,
+  file_details.with_parent,
+  file_details.metadata_of,
+  file_changes.with_uncommitted_file_in,
+  file_changes.PendingFile.commit,
+  FileInfo.stat_of,
+  FileControl.chown_in,
+  FileControl.chmod_in,
+  Disk.write_at,
 ]
 
 claim before io.read(path) { last labels_file.locate returned located and path == located }
 claim before io.update(path) { last labels_file.locate returned located and path == located }
+
+claim before file_details.with_parent(path) {
+  last labels_file.locate returned located and path == located
+}
+
+// Creating it replaces nothing, and only an open file's permissions are set, never a named one's.
+claim before file_changes.with_uncommitted_file_in(_, _, options) { options.overwrite is :nothing }
+claim before FileControl.chown_in(_, name) { name.is_empty() }
+claim before FileControl.chmod_in(_, name) { name.is_empty() }
 
 // Finds the categories behind inconsistently nested advice folders, and browses by any of them.
 data Options { shelf: cli.File, command: Command }

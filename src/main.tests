@@ -411,6 +411,20 @@ test "whatever fails, the first save is whole or leaves no labels" with scenario
   ]))
 }
 
+// A save's draft is private for an instant, and a colleague who finds it then is denied. This disk
+// doesn't enforce other users' modes, so the test denies the file itself for that instant.
+test "a save outlasts the moment in which a colleague's save shuts it out" with scenarios {
+  with_shelf(["Huế/a"], () => {
+    if each(false, true) { _ = output("label năm 2023") }
+    scenarios.main_host().edit_disk(disk => disk.denied = ["s/.shelf-labels.json"])
+    saver = scenarios.start_command("s label tỉnh Huế")
+    scenarios.wait(each(20ms, 200ms))
+    scenarios.main_host().edit_disk(disk => disk.denied = [])
+    expect saver.wait_for_exit(5s) == 0
+    expect output("survey").contains("  Huế  1  staff label\n")
+  })
+}
+
 table Concurrent | arguments: Str {
   label          | "s label tỉnh Huế"
   ignore         | "s ignore Hue"

@@ -42,6 +42,7 @@
 - If a new labels file can't get the top folder's group, its group gets just what everyone else does.
 - A first saver who doesn't own the top folder also gets what its group does, so 570 gives 660.
 - On a disk that has no groups or permissions, labels are saved all the same.
+- A save that's denied tries again for about a second before it fails.
 - A damaged labels file stops every command, and is never overwritten. It's damaged if it has a name
   or a kind that the commands would refuse, such as an empty one.
 - A hand-edited labels file may have joins that form a chain or a cycle, or lead to a name with no

@@ -56,7 +56,8 @@ pub fn change<E>(shelf: Path, edit_labels: fn(edit Labels) fails E) -> Labels {
   var retries = Backoff(max_attempts: 8, first_delay: 10ms)
   loop {
     return try_change(shelf, edit_labels) catch io.Error(e) {
-      if e.reason is :changed and retries.wait() { continue }
+      // A colleague's draft is private for an instant, and a run that finds it then is denied.
+      if e.reason is :changed | :denied and retries.wait() { continue }
       fail e
     }
   }

@@ -253,6 +253,78 @@ test "the survey shows a joined name's own label while another one counts" with 
   })
 }
 
+test "splitting a mistaken join puts the survey back as it was" with scenarios {
+  with_shelf(["Hà Nội/Đất đai/a", "Hà Nội/Thuế/b", "Huế/Đất đai/c", "Huế/Thuế/d"], () => {
+    write_file(
+      "s/.shelf-labels.json",
+      `{"names": [{"name": "Huế", "kind": "tỉnh"}, {"name": "Đất đai", "kind": "chủ đề"}]}`,
+    )
+
+    expect output("join Thuế Huế") == "Thuế: labelled tỉnh\nHuế: labelled tỉnh, listed under Thuế\n"
+    expect output("split Huế") == "Huế: labelled tỉnh\n"
+    expect output("survey") == """
+      4 documents in 6 folders
+
+      chủ đề
+        Đất đai  2  staff label
+        Thuế     2  inferred: sits beside Đất đai
+
+      tỉnh
+        Hà Nội  2  inferred: sits beside Huế
+        Huế     2  staff label
+
+      """
+  })
+}
+
+test "a borrowed label lasts until the last name with its own is split off" with scenarios {
+  with_shelf(["Huế/a", "Huê/b"], () => {
+    write_file(
+      "s/.shelf-labels.json",
+      `{"names": [{"name": "Hue", "kind": "tỉnh", "joined_to": "Huế"},`
+        + `{"name": "Huê", "kind": "tỉnh", "joined_to": "Huế"}]}`,
+    )
+
+    expect output("split Hue") == "Hue: labelled tỉnh\n"
+    expect output("survey") == """
+      2 documents in 2 folders
+
+      tỉnh
+        Huế  2  staff label; includes Huê
+
+      Staff labels that match nothing
+        no folder is named Hue. Did you mean Huế?
+
+      """
+
+    expect output("split Huê Huế") == "Huê: labelled tỉnh\nHuế: unlabelled\n"
+  })
+}
+
+test "ignoring a joined name only lends that to the name that it's under" with scenarios {
+  with_shelf(["Cũ/a", "Cu/b"], () => {
+    write_file(
+      "s/.shelf-labels.json",
+      `{"names": [{"name": "Cu", "joined_to": "Cũ"}, {"name": "Cũ"}]}`,
+    )
+
+    expect output("ignore Cu") == "Cu: ignored, listed under Cũ\n"
+    expect output("split Cu Cũ") == "Cu: ignored\nCũ: unlabelled\n"
+  })
+}
+
+test "each label in an older file is its name's own" with scenarios {
+  with_shelf(["Hà Nội/a", "Ha Noi/b"], () => {
+    write_file(
+      "s/.shelf-labels.json",
+      `{"names": [{"name":"Ha Noi","kind":"tỉnh","ignored":false,"joined_to":"Hà Nội"},`
+        + `{"name":"Hà Nội","kind":"tỉnh","ignored":false}]}`,
+    )
+
+    expect output("split 'Ha Noi' 'Hà Nội'") == "Ha Noi: labelled tỉnh\nHà Nội: labelled tỉnh\n"
+  })
+}
+
 test "the labels file accepts the same names and kinds as the commands do" with scenarios {
   text = each("", " ", "\u{a0}", "/", "a/", "a", " a ", "\u{200b}")
   pairs: List<(Text, Text)> = [

@@ -133,3 +133,20 @@ pub fn Labels.split(edit self, name: Id) {
 
   @joins.retain((joined, target) => joined != name and target != name)
 }
+
+// Joining two names that were each alone, and then splitting either, changes no label or role.
+pub proof fn split_undoes_join(before: Labels, first: Id, second: Id, freed: Id, name: Id) {
+  require every joined, target in before.joins {
+    joined != first and target != first and joined != second and target != second
+  }
+
+  require freed == first or freed == second
+  claim joined_and_split(before, first, second, freed).label_of(name) == before.label_of(name)
+  claim joined_and_split(before, first, second, freed).roles.get(name) == before.roles.get(name)
+}
+
+fn joined_and_split(take staff: Labels, first: Id, second: Id, freed: Id) -> Labels {
+  staff.join(first, second) catch _ {}
+  staff.split(freed)
+  staff
+}

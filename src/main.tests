@@ -859,6 +859,8 @@ fn check_staff_commands(commands: [staff_model.Command]) {
           == if staff.label(name) == name { 1 } else { 0 }
         row = rows.first_where(each => each[1] == name.shown) else continue
         remark = row[3..].join("")
+        included = remark.split_text("; ").filter(part => part.starts_with("includes"))
+        expect included.map(part => copy part).sorted() == staff.remarks(name).sorted()
         match staff.role(name) {
           :labelled(kind) => expect row[0] == kind.shown and remark.starts_with("staff label")
           :ignored => expect row[0] == "Ignored"
@@ -887,6 +889,45 @@ test "a name's own label outlasts a join, a relabelling and a refusal" with scen
     :join(:year, [:tax, :dotted]),
     :split([:bare, :year]),
   ])
+}
+
+test "a borrowed label outlasts the name that it came from, and is never kept" with scenarios {
+  check_staff_commands([
+    :label(:province, [:bare]),
+    :join(:composed, [:bare, :dotted]),
+    :ignore([:dotted]),
+    :split([:dotted]),
+    :join(:tax, [:composed]),
+    :label(:topic, [:tax]),
+    :split([:tax, :composed, :bare]),
+  ])
+}
+
+test "joining two lone names and splitting them changes no answer" (
+  filings: Filings,
+  commands: StaffCommands,
+  first: staff_model.Word,
+  second: staff_model.Word,
+) with scenarios {
+  set_time_limit(120s)
+  with_shelf([".keep"], () => {
+    // One of the two starts with a label, so that most joins have one to pass on.
+    example: List<staff_model.Command> = [:label(:province, [each(first, second)])]
+    _ = build_shelf(filings, example + commands + [:split([first, second])])
+    both = "{first.spelling} {second.spelling}"
+    questions: List<Text> = [
+      "survey",
+      "browse",
+      "browse --by tỉnh",
+      "scattered",
+      "find {both}",
+      "split {both}",
+    ]
+    before = questions.map(question => run_command("s {question}"))
+    _ = run_command("s join {both}")  // A join that's refused mustn't change them either.
+    _ = output("split {each(first, second).spelling}")
+    expect questions.map(question => run_command("s {question}")) == before
+  })
 }
 
 // A folder, and how many documents are directly in it.

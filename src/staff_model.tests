@@ -60,9 +60,11 @@ pub fn Command.line(self) -> Text {
 pub type Role = labelled(Kind) | ignored | unlabelled
 
 pub type Staff {
-  // Each name is in one group, which is listed under its first name and has that name's role.
+  // Each name is in one group, which is listed under its first name.
   groups: List<List<Name>>,
   own: Map<Name, Role>,
+  // The role that each group was last given, by its first name.
+  latest: Map<Name, Role> = Map(),
 }
 
 pub fn Staff.new() -> Staff {
@@ -78,7 +80,12 @@ fn Staff.group(self, name: Name) -> List<Name> {
 
 pub fn Staff.label(self, name: Name) -> Name { @group(name)[0] }
 
-pub fn Staff.role(self, name: Name) -> Role { @own[@label(name)] }
+// A group has its first name's own role, or borrows one while any of its names has its own.
+pub fn Staff.role(self, name: Name) -> Role {
+  if @group(name).all(member => @own[member] is :unlabelled) { return :unlabelled }
+  first = @label(name)
+  if @own[first] is :unlabelled { @latest[first] } else { @own[first] }
+}
 
 // Returns none if the command should be refused.
 pub fn Staff.after(self, command: Command) -> Staff? {
@@ -97,8 +104,12 @@ pub fn Staff.after(self, command: Command) -> Staff? {
 }
 
 fn Staff.give(edit self, name: Name, role: Role) {
-  changed: List<Name> = if role is :unlabelled { @group(name) } else { [name, @label(name)] }
-  for each in changed { @own[each] = role }
+  for member in @group(name) {
+    is_relabelled = member == @label(name) and @own[member] is not :unlabelled
+    if member == name or is_relabelled or role is :unlabelled { @own[member] = role }
+  }
+
+  @latest[@label(name)] = role
 }
 
 fn Staff.join(edit self, first: Name, other: Name) -> Bool {
@@ -107,7 +118,7 @@ fn Staff.join(edit self, first: Name, other: Name) -> Bool {
   merged = Set.of(@group(first) + @group(other)).keys()
   @groups.retain(group => not merged.has(group[0]))
   @groups.push(merged)
-  @own[merged[0]] = roles.first() else :unlabelled
+  @latest[merged[0]] = roles.first() else :unlabelled
   true
 }
 
@@ -118,14 +129,25 @@ fn Staff.split(edit self, name: Name) {
   for member in freed { @groups.push([member]) }
 }
 
-// Returns the line that a staff command prints about the name.
-pub fn Staff.describe(self, name: Name) -> Text {
-  role: Text = match @role(name) {
+fn Role.shown(self) -> Text {
+  match self {
     :labelled(kind) => "labelled {kind.shown}"
     :ignored => "ignored"
     :unlabelled => "unlabelled"
   }
+}
 
+// Returns what the survey says of each name that's listed under this one.
+pub fn Staff.remarks(self, label: Name) -> List<Text> {
+  @group(label)[1..].map(name => {
+    if @own[name] is :unlabelled or @own[name] == @role(label) { return "includes {name.shown}" }
+    "includes {name.shown} ({@own[name].shown()} if it's split off)"
+  })
+}
+
+// Returns the line that a staff command prints about the name.
+pub fn Staff.describe(self, name: Name) -> Text {
+  role = @role(name).shown()
   if @label(name) == name { return "{name.shown}: {role}\n" }
   "{name.shown}: {role}, listed under {@label(name).shown}\n"
 }

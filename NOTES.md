@@ -13,6 +13,8 @@
    whole.
 8. Outside a sticky folder, colleagues who can write to the shelf through its group can all read and
    save a new labels file, whichever of them saved first.
+9. Joining two names that were each alone, and then splitting them, leaves every answer as it was.
+10. A split never takes away a name's own label.
 
 ## Other rules
 - A document is a regular file or a symbolic link. A link is listed where it's filed, marked in
@@ -29,10 +31,17 @@
 - A kind's name is matched as a folder's is, and shown in lower case.
 - A label is shown as most of its folders spell it. Joined names are shown as the first one given
   to `join`.
-- Names that staff labelled differently can't be joined. If only one has a label, both get it.
+- A name has a label of its own once staff name it in `label` or `ignore`, or its entry in the
+  labels file gives it one without `"borrowed": true`. Being ignored counts as a label.
+- Any other label is borrowed. It lasts while the name is joined with at least one that has its own,
+  even a different one. Then the name is left to inference again.
+- Names with different labels, own or borrowed, can't be joined. If only one has a label, the other
+  borrows it.
 - Where joined names' labels differ, that of the name they're listed under counts.
-- A name that's split off goes back to the label that it was itself given, if any. The name that it
-  was listed under keeps its label. Splitting that name frees all the names under it.
+- Labelling a joined name relabels the name that it's listed under too. If that had a label of its
+  own, the new one is its own.
+- A name that's split off goes back to its own label, if any. Splitting the name that others are
+  listed under frees them all.
 - Unlabelling a name also removes the labels of all the names that are joined with it.
 - The survey mentions a joined name's own label if it isn't the one that counts.
 - Staff may label a name that no folder has yet. The survey lists such labels.

@@ -12,9 +12,11 @@ pub fn role_text(role: Role?) -> Text {
 }
 
 // A name that's joined to another takes that one's role. Its own role is kept, and counts again if
-// it's split off.
+// it's split off. If the name that they're listed under has none of its own, it borrows one.
 pub type Labels {
   pub readonly roles: Map<Id, Role> = Map(),
+  // The names whose entry in `roles` isn't their own.
+  pub readonly borrowers: Set<Id> = Set(),
   // From each joined name to the name that it's listed under.
   pub readonly joins: Map<Id, Id> = Map(),
   // How staff last typed each name.
@@ -26,6 +28,12 @@ pub type Labels {
   claim every name, target in @joins {
     if @roles.has(name) { @roles.has(target) }
   }
+  // A borrowed role lasts only while a name that has its own is listed under the borrower.
+  claim every name in @borrowers { @roles.has(name) and has_lender(name, @roles, @joins) }
+
+spec fn has_lender(label: Id, roles: Map<Id, Role>, joins: Map<Id, Id>) -> Bool {
+  any name, target in joins { target == label and roles.has(name) }
+}
 
 pub data Conflict { first: Role, second: Role }
 
@@ -35,6 +43,11 @@ pub fn Labels.new() -> Labels { Labels {} }
 pub fn Labels.label_of(self, name: Id) -> Id { @joins.get(name) else name }
 
 pub fn Labels.role_of(self, name: Id) -> Role? { @roles.get(@label_of(name)) }
+
+// Returns the role that the name would have if it stood alone.
+pub fn Labels.own_role(self, name: Id) -> Role? {
+  if @borrowers.has(name) { none } else { @roles.get(name) }
+}
 
 pub fn Labels.spelling_of(self, name: Id) -> Text {
   @spellings.get(name) else panic("staff's names come from `spell`")
@@ -60,11 +73,20 @@ pub fn Labels.set_role(edit self, name: Id, role: Role?) {
     if @label_of(other) != @label_of(name) { @roles.get(other) == (old @roles).get(other) }
   }
 
+  // Only the name that staff gave gains a role of its own.
+  claim @own_role(name) == role
+  claim every other: Id {
+    if other != name and (old self).own_role(other) is none { @own_role(other) is none }
+  }
+
   label = @label_of(name)
   if role is some(given) {
+    if not @roles.has(label) { @borrowers.add(label) }
+    _ = @borrowers.swap_remove(name)
     @roles[label] = given
     @roles[name] = given
   } else {
+    _ = @borrowers.swap_remove(label)
     @roles.retain((each, _) => (@joins.get(each) else each) != label)
   }
 }
@@ -93,8 +115,10 @@ pub fn Labels.join(edit self, name: Id, other: Id) {
     if (old self).role_of(each) is some(role) { @role_of(each) == role }
   }
 
+  // A role that's passed on is only borrowed, and reaches no other label.
+  claim every each: Id { @own_role(each) == (old self).own_role(each) }
   claim every each: Id {
-    if (old @roles).get(each) is some(own) { @roles.get(each) == own }
+    if @label_of(each) != @label_of(name) { @roles.get(each) == (old @roles).get(each) }
   }
 
   kept = @label_of(name)
@@ -102,9 +126,11 @@ pub fn Labels.join(edit self, name: Id, other: Id) {
   if kept == absorbed { return }
   if @roles.get(absorbed) is some(second) {
     if @roles.get(kept) is some(first) and first != second { fail Conflict { first, second } }
+    if not @roles.has(kept) { @borrowers.add(kept) }
     @roles[kept] = second
   }
 
+  if @borrowers.swap_remove(absorbed) { _ = @roles.swap_remove(absorbed) }
   for _, edit target in @joins {
     if target == absorbed { target = kept }
   }
@@ -112,11 +138,36 @@ pub fn Labels.join(edit self, name: Id, other: Id) {
   @joins[absorbed] = kept
 }
 
-// Puts back the joins that were saved. Unlike `join`, it passes no role on.
-pub fn Labels.restore_joins(edit self, take joins: Map<Id, Id>) {
+// Puts back the joins that were saved. Unlike `join`, it passes no role on. The roles of
+// `borrowers` aren't their own, so each keeps its role only if it still has a lender.
+pub fn Labels.restore_joins(edit self, take joins: Map<Id, Id>, borrowers: Set<Id>) {
   proved require every _, target in joins { not joins.has(target) }
   proved require every name, target in joins { @roles.has(target) or not @roles.has(name) }
+  claim identical(@joins, old joins)
+  claim every name: Id {
+    @own_role(name) == if borrowers.has(name) { none } else { (old @roles).get(name) }
+  }
 
+  @borrowers = Set()
+  for name, target in joins {
+    invariant every label in @borrowers {
+      borrowers.has(label) and any lender, under in joins {
+        under == label and @roles.has(lender) and not borrowers.has(lender)
+      }
+    }
+
+    invariant every done, label in joins {
+      if not _rest.has(done) and @roles.has(done) and not borrowers.has(done) {
+        @borrowers.has(label) == borrowers.has(label)
+      }
+    }
+
+    if borrowers.has(target) and @roles.has(name) and not borrowers.has(name) {
+      @borrowers.add(target)
+    }
+  }
+
+  @roles.retain((name, _) => @borrowers.has(name) or not borrowers.has(name))
   @joins = joins
 }
 
@@ -129,9 +180,23 @@ pub fn Labels.split(edit self, name: Id) {
     }
   }
 
-  claim identical(@roles, old @roles)
+  // No name gains or loses a role of its own.
+  claim every each: Id { @own_role(each) == (old self).own_role(each) }
 
+  // Names that stay joined keep their role, so long as one of them has its own.
+  claim every each, target in @joins {
+    if @own_role(each) is not none or @own_role(target) is not none {
+      @role_of(each) == (old self).role_of(each)
+    }
+  }
+
+  label = @label_of(name)
   @joins.retain((joined, target) => joined != name and target != name)
+  if @borrowers.has(label)
+      and not @joins.any((joined, target) => target == label and @roles.has(joined)) {
+    _ = @borrowers.swap_remove(label)
+    _ = @roles.swap_remove(label)
+  }
 }
 
 // Joining two names that were each alone, and then splitting either, changes no label or role.
@@ -143,6 +208,7 @@ pub proof fn split_undoes_join(before: Labels, first: Id, second: Id, freed: Id,
   require freed == first or freed == second
   claim joined_and_split(before, first, second, freed).label_of(name) == before.label_of(name)
   claim joined_and_split(before, first, second, freed).roles.get(name) == before.roles.get(name)
+  claim joined_and_split(before, first, second, freed).own_role(name) == before.own_role(name)
 }
 
 fn joined_and_split(take staff: Labels, first: Id, second: Id, freed: Id) -> Labels {

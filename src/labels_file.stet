@@ -13,7 +13,15 @@ import ./permissions
 // Names are saved as they're spelled and not by id, so people can read the file, and it doesn't
 // depend on one version of Unicode's tables.
 data Saved { names: List<Entry> }
-data Entry { name: Text, kind: Text?, ignored: Bool = false, joined_to: Text? }
+
+data Entry {
+  name: Text,
+  kind: Text?,
+  ignored: Bool = false,
+  // True if the role isn't the name's own. Otherwise it's left out, as it is in older files.
+  borrowed: Bool?,
+  joined_to: Text?,
+}
 
 Saved is Json { is_saved = true }
 Entry is Json
@@ -130,6 +138,7 @@ fn encode(staff: Labels) -> List<u8> {
     name: staff.spelling_of(name),
     kind: if staff.roles.get(name) is some(:kind(kind)) { kind.text } else { none },
     ignored: staff.roles.get(name) is some(:ignored),
+    borrowed: if staff.borrowers.has(name) { true } else { none },
     joined_to: staff.joins.get(name).map(target => staff.spelling_of(target)),
   })
 
@@ -140,12 +149,13 @@ fn encode(staff: Labels) -> List<u8> {
 fn decode(contents: [u8]) -> Labels {
   saved = json.decode_saved<Saved>(contents) catch e { fail Damaged { reason: "{e}" } }
   for entry in saved.names { entry.check_spellings() }
-  var staff = read_roles(saved.names), joins = Map<Id, Id>()
+  var staff = read_roles(saved.names), joins = Map<Id, Id>(), borrowers = Set<Id>()
   for entry in saved.names {
+    if entry.borrowed == true { borrowers.add(names.id(entry.name)) }
     if entry.joined_to is some(spelling) { joins[names.id(entry.name)] = staff.spell(spelling) }
   }
 
-  add_joins(edit staff, joins)
+  add_joins(edit staff, joins, borrowers)
   staff
 }
 
@@ -176,7 +186,7 @@ fn read_roles(entries: [Entry]) -> Labels {
 
 // A join that `encode` could have written is restored as it is. Any other was made by hand, so it's
 // done as the `join` command would do it, and can't override a role.
-fn add_joins(edit staff: Labels, joins: Map<Id, Id>) {
+fn add_joins(edit staff: Labels, joins: Map<Id, Id>, borrowers: Set<Id>) {
   claim if succeeds {
     every name, target in joins { staff.label_of(name) == staff.label_of(target) }
   }
@@ -187,16 +197,20 @@ fn add_joins(edit staff: Labels, joins: Map<Id, Id>) {
       and (joins.has(target) or joins.values().has(target))
   }
 
-  // Every name keeps its own role. That role counts too, unless the name is simply listed under
-  // another that has a role, as it is after staff join the two and then relabel the other.
+  // Every name keeps its own role, and none gains one.
   claim every name: Id {
-    if (old staff).roles.get(name) is some(role) {
-      staff.roles.get(name) == role
-        and (staff.role_of(name) == role or simple_joins(joins, (old staff).roles).has(name))
+    staff.own_role(name) == if borrowers.has(name) { none } else { (old staff).roles.get(name) }
+  }
+
+  // That role counts too, unless the name is simply listed under another that has a role, as it is
+  // after staff join the two and then relabel the other.
+  claim every name: Id {
+    if staff.own_role(name) is some(role) {
+      staff.role_of(name) == role or simple_joins(joins, (old staff).roles).has(name)
     }
   }
 
-  staff.restore_joins(simple_joins(joins, staff.roles))
+  staff.restore_joins(simple_joins(joins, staff.roles), borrowers)
   for name, target in joins {
     staff.join(target, name) catch _ {
       pair = "{staff.spelling_of(name)} to {staff.spelling_of(target)}"

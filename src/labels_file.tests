@@ -22,6 +22,7 @@ test "whatever staff do reads back the same" (steps: List<Step>) {
 
     reloaded = decode(encode(staff))
     expect reloaded.roles == staff.roles and reloaded.joins == staff.joins
+    expect reloaded.borrowers == staff.borrowers
   }
 }
 
@@ -80,11 +81,12 @@ test "a file that's damaged or contradicts itself is refused" {
 }
 
 // Reads a file whose entries are given as words. In "a=x>b", a is of kind x and is joined to b.
+// In "~a=x", its kind is borrowed.
 fn edited(words: Str) -> Labels {
   entries = words.words().map(word => {
     (own, joined_to) = word.cut('>')
     (name, kind) = own.cut('=')
-    Entry { name, kind, joined_to }
+    Entry { name: name.trim_prefix("~"), kind, borrowed: name.starts_with("~"), joined_to }
   })
 
   decode(json.encode(Saved { names: entries }))
@@ -120,6 +122,18 @@ test "such joins are refused if they would override a label" {
   expect edited(words) fails Damaged { .. }
 }
 
+test "a borrowed label ends if a hand edit leaves nobody to lend it" {
+  staff = edited(each("~a=x", "~a=x b=x", "~a=x b>a", "~a=x ~b=x>a", "~a=x>b", "~a b>a"))
+  expect kind_named(staff, "a") is none
+}
+
+test "a borrower that's joined to another name by hand passes the loan on" {
+  var staff = edited("a=x>b ~b=x>c")
+  expect kind_named(staff, "c") == "x"
+  staff.split(names.id(each("a", "c")))
+  expect ["a", "b", "c"].map(name => kind_named(staff, name) else "") == ["x", "", ""]
+}
+
 test "empty fields don't join names, or make a kind with no name" {
   expect edited(each("Huế> Huệ>", "Huế=")) fails Damaged { .. }
 }
@@ -148,7 +162,7 @@ fn check_edited(words: Str) {
     (own, target) = word.cut('>')
     (spelling, kind) = own.cut('=')
     name = names.id(spelling)
-    if kind is some(given) { expect staff.roles.get(name) == :kind(names.kind(given)) }
+    expect staff.own_role(name) == kind.map(given => Role.kind(names.kind(given)))
     if target is some(other) {
       expect staff.label_of(name) == staff.label_of(names.id(other))
     }
@@ -156,4 +170,5 @@ fn check_edited(words: Str) {
 
   saved_again = decode(encode(staff))
   expect saved_again.roles == staff.roles and saved_again.joins == staff.joins
+  expect saved_again.borrowers == staff.borrowers
 }

@@ -49,14 +49,21 @@ fn apply(edit staff: Labels, change: Change, spellings: [Text]) {
     if change is :join and (old staff).role_of(other) is some(role) { staff.role_of(other) == role }
   }
 
-  // After a split, each name that's given stands alone, with its own role.
+  // After a split, each name that's given stands alone.
   claim if change is :split {
-    succeeds
-      and identical(staff.roles, old staff.roles)
-      and every each in spellings { stands_alone(staff, names.id(each)) }
+    succeeds and every each in spellings { stands_alone(staff, names.id(each)) }
+  }
+
+  // Neither a join nor a split gives a name a role of its own, or takes one away.
+  claim every other: Id {
+    if change is :join | :split { staff.own_role(other) == (old staff).own_role(other) }
   }
 
   for at, spelling in spellings {
+    invariant if change is :set_role(role) {
+      every done in spellings[..at] { staff.role_of(names.id(done)) == role }
+    }
+
     invariant if change is :join and spellings.first() is some(first) {
       kept = (old staff).label_of(names.id(first))
       staff.label_of(names.id(first)) == kept

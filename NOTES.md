@@ -43,6 +43,8 @@
 - A name that's split off goes back to its own label, if any. Splitting the name that others are
   listed under frees them all.
 - Unlabelling a name also removes the labels of all the names that are joined with it.
+- Every save, even of a join or a split, sorts the labels file and keeps each name as staff last
+  typed it. The survey's remarks on joined and unmatched names follow that order and that case.
 - The survey mentions a joined name's own label if it isn't the one that counts.
 - Staff may label a name that no folder has yet. The survey lists such labels.
 - Choosing two provinces finds the paths that name both, and not those that name either.

@@ -29,11 +29,34 @@ To correct a guess, `label` the name, or `ignore` it if it's of no kind. `unlabe
 labels and joins. They're saved in .shelf-labels.json at the top of the shelf. The catalog is built
 afresh for each command, which takes about 4 seconds for 200,000 documents in 180,000 folders.
 
+Joined names have one label. A name that you haven't labelled or ignored itself only borrows it, and
+goes back to inference once it's no longer joined with a name that has its own. So `split` undoes a
+mistaken join.
+
 One folder name is one label. So a folder called `Hà Nội - Huế` isn't flagged, or listed under
 either province, as `Hà Nội/Huế/` is.
 
 It exits with 1 if a name or a kind isn't on the shelf, 2 for any other error, and 3 if it answered
 but part of the shelf couldn't be read.
+
+## Sharing a shelf
+
+A new .shelf-labels.json gets the top folder's group, and its read and write permissions, whatever
+your umask. So 2775 and 775 give 664, 770 gives 660, and 700 gives 600. If you can't give it that
+group, your label is still saved, and the file's group gets only what everyone else does.
+
+A labels file that's already there keeps its group and permissions, as does one that a link leads
+to. To share an older one, have its owner run these, with 660 if outsiders shouldn't read it:
+
+    chgrp --reference=advice advice/.shelf-labels.json
+    chmod 664 advice/.shelf-labels.json
+
+In a sticky folder, such as one of mode 1777 or 3775, only the file's owner can count on saving,
+since a save replaces the file. `chmod -t advice` lifts that limit.
+
+A save starts with a hidden draft, which is private for an instant. A colleague who saves just then
+may be told that an update is blocked, but their save tries again by itself. If it still fails, a
+crash left the draft, so remove the file that the message names.
 
 ## How it guesses
 
@@ -59,11 +82,20 @@ Proved, each with where its proof stops:
   a staff label, but if their labels differ, that of the name they're listed under counts. `label`,
   `ignore` and `unlabel` apply to every name that's given, and leave other labels alone. `join`
   lists all its names under the first one's label, and never overrides a staff label, and each of
-  its steps merges just two labels. `split` frees each name, with its own label. These proofs are
-  about one command, in memory.
-- **Loading drops no label.** Each entry of the labels file keeps its own label, and a chain, a
-  cycle or a join to a missing entry can't override one. Parsing the JSON and collecting its joins
-  are only tested, as is that a sound file is accepted.
+  its steps merges just two labels. `split` frees each name. These proofs are about one command, in
+  memory.
+- **A split undoes a join.** Neither command gives a name a label of its own, or takes one away.
+  A name only borrows a label while it's joined with one that has its own, and names that stay
+  joined after a split keep their label if one of them does. Joining two lone names and splitting
+  either leaves every name's label as it was. That this survives saving, and that the printed
+  answers are then the same, is only tested.
+- **Loading drops no name's own label.** Each entry of the labels file keeps its own label, and a
+  chain, a cycle or a join to a missing entry can't override one. Parsing the JSON and collecting
+  its joins and its borrowers are only tested, as is that a sound file is accepted.
+- **A new labels file's mode lets colleagues in.** If the file has the folder's group, and that
+  group may read and write the folder, the mode that's chosen lets it read and write the file.
+  Outsiders get just the folder's read and write permissions for them. Setting the group and that
+  mode is only tested.
 - **The catalog is complete.** It has each folder that was found, once, with all its documents.
   A folder's labels are the names in its own path, after joins, and a name that you type becomes a
   label in the same way. Walking the tree, and which spellings are one name, are only tested.
@@ -76,9 +108,12 @@ Proved, each with where its proof stops:
   subject's branch is the shortest start of a path that names the whole subject. Other counts, and
   the printing of all these lists, flags and counts, are only tested.
 - **Advice files are left alone.** The program lists folders and looks at names, and the only file
-  that it reads or writes is .shelf-labels.json. This trusts Stet's file library. The proof doesn't
-  cover where that name leads. A symbolic link that ends on the shelf is refused at run time, just
-  before each use, but other links are followed (see NOTES.md).
+  that it reads or replaces is .shelf-labels.json. It sets no permissions by a file's name. That it
+  creates only that file, and sets only that one's permissions, is tested, and checked at run time.
+  This trusts Stet's file library. The proof doesn't cover where that name leads. A symbolic link
+  that ends on the shelf is refused at run time, just before each use. A hard link, a link to an
+  outside file and a link that's swapped in after that check are followed, and the file that they
+  lead to counts as labels.
 - **A partial answer isn't a success.** Once the listing meets something that it can't read, the
   program can't exit with 0 or 1. That the walk passes on every failure is only tested, as are the
   warning and the choice between 2 and 3.
@@ -94,6 +129,8 @@ Only tested:
   (src/shelf_model.tests). The shelves and staff commands are generated, with up to three levels of
   `--by`. The model takes the inferred kinds from the survey.
 - That labels survive crashes and simultaneous edits.
+- The labels file's group and mode, on a simulated disk and a real one. No test uses a second real
+  account, so the tests look at the permissions that a colleague would meet.
 - Each query with a folder that can't be read, and `survey` and `find` with each disk call failing.
 - That the built program opens no advice file, by tracing each command. This needs `strace`, and is
   skipped without it.

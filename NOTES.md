@@ -50,7 +50,7 @@
 - Choosing two provinces finds the paths that name both, and not those that name either.
 - Two folders whose names differ only in spelling are two branches in `scattered`.
 - Control characters and bytes that aren't UTF-8 are printed as U+FFFD, except by `find -0`.
-- If a new labels file can't get the top folder's group, its group gets just what everyone else does.
+- If a new labels file can't get the top folder's group, its group gets what everyone else does.
 - A first saver who doesn't own the top folder also gets what its group does, so 570 gives 660.
 - On a disk that has no groups or permissions, labels are saved all the same.
 - A save that's denied tries again for about a second before it fails.

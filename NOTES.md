@@ -4,9 +4,11 @@
 1. What staff said about a name stands, whatever the folders suggest.
 2. A name is one label whether its accents are composed or decomposed. Names with different accents
    are different labels until staff join them.
-3. Narrowing finds every document whose path has all the chosen labels and no other document,
-   in whatever order the labels were filed or chosen.
-4. A path that names two provinces is flagged, and its documents are listed under both.
+3. A document is under its path's labels and everything that they lie within, however long the
+   chain. Narrowing finds every document that's under all the chosen labels, once, and no other, in
+   whatever order the labels were filed or chosen.
+4. A folder that's under two provinces has its documents listed under both. It's flagged, unless one
+   lies within the other.
 5. The advice files are never changed, moved or opened.
 6. A saved label is never lost to a crash, or to a colleague who saves at the same time.
 7. If part of the shelf can't be read, the program says so, and doesn't pass off the rest as the
@@ -15,6 +17,9 @@
    save a new labels file, whichever of them saved first.
 9. Joining two names that were each alone, and then splitting them, leaves every answer as it was.
 10. A split never takes away a name's own label.
+11. No label ever lies within itself.
+12. `--for` keeps every document under NAME, and never offers a caller from one province guidance
+    that's only under an unrelated province.
 
 ## Other rules
 - A document is a regular file or a symbolic link. A link is listed where it's filed, marked in
@@ -25,7 +30,10 @@
 - Case, and spaces at the ends, don't tell names apart.
 - All names that are only whitespace are one name, which staff can type as `' '`.
 - A name has one kind across the whole shelf.
-- A path with two labels of any one kind is flagged, such as one with two years.
+- A folder that's under two labels of any one kind is flagged, such as one with two years, unless
+  one lies within the other.
+- A flag lists just such labels, in path order. Each name is followed by all that it lies within,
+  directly or not, alphabetically. A label is listed where it first comes up.
 - A subject is any set of labels, such as a topic, or a topic in one province.
 - `Hòa` and `Hoà` have the accent on different letters, so they stay apart until they're joined.
 - A kind's name is matched as a folder's is, and shown in lower case.
@@ -47,7 +55,27 @@
   typed it. The survey's remarks on joined and unmatched names follow that order and that case.
 - The survey mentions a joined name's own label if it isn't the one that counts.
 - Staff may label a name that no folder has yet. The survey lists such labels.
-- Choosing two provinces finds the paths that name both, and not those that name either.
+- What `within` says of a joined name, inner or outer, holds for its whole label. After a split, it
+  stays with the names that were typed, and those are the names that `within` prints.
+- `detach` takes a name, and those joined with it, out of all that they were put within. What lies
+  within them stays there. `unlabel` and `ignore` detach nothing.
+- A `within` or a `join` that would put a label within itself exits with 2, says "within itself" and
+  saves nothing. A join says so even if the names' labels differ too. A labels file with such a loop
+  is damaged.
+- Inference sees only the folders, so `within` changes no kind or guess. An outer name with no
+  folder has a kind only if staff give it one.
+- An outer name is on the shelf if something within it is. The survey lists the names given to
+  `within` that aren't, after the unmatched names that have labels.
+- A survey row's last remark names its direct outer labels, alphabetically.
+- A branch in `scattered` is the shortest start of a path that's under the whole subject.
+- The caller's labels are `--for`'s NAME and all that it lies within. A document that isn't under
+  NAME is kept as general, unless it's under a label that has a kind and lies within one of the
+  caller's without being one, or under a label of a kind that the caller's have but under none of
+  the caller's of that kind.
+- A document has to pass every `--for`, and is marked as general if it's general for any of them.
+- `--for`'s NAME needs no folder, but it needs a kind, which may be a guess.
+- With `--for`, `browse` always lists the documents, and NAME stays among the choices to narrow by.
+- Choosing two provinces finds what's under both, and not what's under either.
 - Two folders whose names differ only in spelling are two branches in `scattered`.
 - Control characters and bytes that aren't UTF-8 are printed as U+FFFD, except by `find -0`.
 - If a new labels file can't get the top folder's group, its group gets what everyone else does.

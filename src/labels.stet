@@ -1,4 +1,5 @@
-// What staff have said about names: which kind each is, and which names are the same label.
+// What staff have said about names: which kind each is, which names are the same label, and which
+// lie within others.
 import ./names { Id, Kind }
 
 pub type Role = kind(Kind) | ignored
@@ -19,6 +20,9 @@ pub type Labels {
   pub readonly borrowers: Set<Id> = Set(),
   // From each joined name to the name that it's listed under.
   pub readonly joins: Map<Id, Id> = Map(),
+  // Each name that was put within another, and that other. These are names and not labels, so a
+  // join or a split has nothing to change here.
+  pub readonly within: Set<(Id, Id)> = Set(),
   // How staff last typed each name.
   spellings: Map<Id, Text> = Map(),
 }
@@ -197,6 +201,25 @@ pub fn Labels.split(edit self, name: Id) {
     _ = @borrowers.swap_remove(label)
     _ = @roles.swap_remove(label)
   }
+}
+
+// This may make a loop, as a join may. Labels that have one can't be made into a Nesting.
+pub fn Labels.put_within(edit self, inner: Id, outer: Id) {
+  claim every pair: (Id, Id) {
+    @within.has(pair) == ((old @within).has(pair) or pair == (inner, outer))
+  }
+
+  @within.add((inner, outer))
+}
+
+// Takes the name, and all that's joined with it, out of everything that they were put within.
+pub fn Labels.detach(edit self, name: Id) {
+  claim every pair: (Id, Id) {
+    @within.has(pair) == ((old @within).has(pair) and @label_of(pair.0) != @label_of(name))
+  }
+
+  label = @label_of(name)
+  @within.retain(((inner, _)) => (@joins.get(inner) else inner) != label)
 }
 
 // Joining two names that were each alone, and then splitting either, changes no label or role.

@@ -8,6 +8,7 @@ import system { Disk, FsError }
 import unix { FileControl, FileInfo, Metadata }
 import ./labels { Labels, Role }
 import ./names { Id, KindSpelling, Spelling }
+import ./nesting { Nesting }
 import ./permissions
 
 // Names are saved as they're spelled and not by id, so people can read the file, and it doesn't
@@ -21,6 +22,8 @@ data Entry {
   // True if the role isn't the name's own. Otherwise it's left out, as it is in older files.
   borrowed: Bool?,
   joined_to: Text?,
+  // The names that it was put within. This too is left out if there are none.
+  within: List<Text>? = none,
 }
 
 Saved is Json { is_saved = true }
@@ -58,8 +61,8 @@ pub fn load(shelf: Path) -> Labels {
   decode(io.read(path) catch io.Error { reason: :missing, .. } { return Labels() })
 }
 
-// Changes the saved labels and returns them. Other runs wait their turn, and if `edit_labels` fails
-// or the file is damaged, nothing is saved.
+// Changes the saved labels and returns them. Other runs wait their turn. Nothing is saved if
+// `edit_labels` fails or puts a label within itself, or if the file is damaged.
 pub fn change<E>(shelf: Path, edit_labels: fn(edit Labels) fails E) -> Labels {
   var retries = Backoff(max_attempts: 8, first_delay: 10ms)
   loop {
@@ -132,7 +135,11 @@ fn share(draft: PendingFile, top: Metadata) {
 fn is_refusal(reason: FsError) -> Bool { reason is :denied | :unsupported | :invalid }
 
 fn encode(staff: Labels) -> List<u8> {
-  var mentioned = Set.of(staff.roles.keys())
+  claim if succeeds { Nesting(staff) returns _ }
+
+  _ = Nesting(staff)  // This refuses a loop, whichever command made it.
+  outers = staff.within.keys().group_by(((inner, _)) => inner)
+  var mentioned = Set.of(staff.roles.keys() + outers.keys())
   for joined, target in staff.joins { mentioned.extend([target, joined]) }
   entries = mentioned.map(name => Entry {
     name: staff.spelling_of(name),
@@ -140,6 +147,7 @@ fn encode(staff: Labels) -> List<u8> {
     ignored: staff.roles.get(name) is some(:ignored),
     borrowed: if staff.borrowers.has(name) { true } else { none },
     joined_to: staff.joins.get(name).map(target => staff.spelling_of(target)),
+    within: outers.get(name).map(pairs => pairs.map(((_, outer)) => staff.spelling_of(outer))),
   })
 
   lines = entries.sorted_by(entry => entry.name[..]).map(entry => "\n  {json.encode(entry)}")
@@ -156,6 +164,11 @@ fn decode(contents: [u8]) -> Labels {
   }
 
   add_joins(edit staff, joins, borrowers)
+  for entry in saved.names {
+    for outer in entry.within else [] { staff.put_within(names.id(entry.name), staff.spell(outer)) }
+  }
+
+  _ = Nesting(staff) catch found { fail Damaged { reason: "{found}" } }
   staff
 }
 
@@ -178,7 +191,8 @@ fn read_roles(entries: [Entry]) -> Labels {
       fail Damaged { reason: "{entry.name} is ignored, but has a kind" }
     }
 
-    staff.set_role(name, entry.role())
+    // Taking a role away goes through all the others, and there's none here to take.
+    if entry.role() is some(role) { staff.set_role(name, role) }
   }
 
   staff
@@ -241,6 +255,7 @@ fn simple_joins(joins: Map<Id, Id>, roles: Map<Id, Role>) -> Map<Id, Id> {
 fn Entry.check_spellings(self) {
   if Spelling.of(@name) is none
       or (@joined_to is some(target) and Spelling.of(target) is none)
+      or (@within is some(outers) and outers.any(outer => Spelling.of(outer) is none))
       or (@kind is some(kind) and KindSpelling.of(kind) is none) {
     fail Damaged { reason: "the entry for \"{@name}\" has an empty field or a slash" }
   }

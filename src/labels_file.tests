@@ -6,23 +6,39 @@ table Word   | spelling: Str {
   quoted     | "\"a\"\n"
 }
 
-type Step = label(Word, Word) | ignore(Word) | unlabel(Word) | join(Word, Word) | split(Word)
+type Step =
+  | label(Word, Word)
+  | ignore(Word)
+  | unlabel(Word)
+  | join(Word, Word)
+  | split(Word)
+  | within(Word, Word)
+  | detach(Word)
 
 test "whatever staff do reads back the same" (steps: List<Step>) {
   var staff = Labels()
   for word in Word.all { _ = staff.spell(word.spelling) }
   for step in steps {
+    before = copy staff
     match step {
       :label(name, kind) => staff.set_role(name.id(), :kind(names.kind(kind.spelling)))
       :ignore(name) => staff.set_role(name.id(), :ignored)
       :unlabel(name) => staff.set_role(name.id(), none)
       :join(name, other) => staff.join(name.id(), other.id()) catch _ {}
       :split(name) => staff.split(name.id())
+      :within(outer, name) => staff.put_within(name.id(), outer.id())
+      :detach(name) => staff.detach(name.id())
+    }
+
+    _ = Nesting(staff) catch _ {
+      expect step is :within(_, _) | :join(_, _)
+      expect encode(staff) fails nesting.Loop { .. }
+      staff = before
     }
 
     reloaded = decode(encode(staff))
     expect reloaded.roles == staff.roles and reloaded.joins == staff.joins
-    expect reloaded.borrowers == staff.borrowers
+    expect reloaded.borrowers == staff.borrowers and reloaded.within == staff.within
   }
 }
 
@@ -75,6 +91,7 @@ test "a file that's damaged or contradicts itself is refused" {
     `{"names": [{"name": "a", "kinds": "x"}]}`,
     `{"names": [{"name": "a", "kind": "x"}, {"name": "A", "kind": "y"}]}`,
     `{"names": [{"name": "a", "kind": "x", "ignored": true}]}`,
+    `{"names": [{"name": "a", "within": "b"}]}`,
   )
 
   expect decode(contents) fails Damaged { .. }

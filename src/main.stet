@@ -63,6 +63,8 @@ type Command =
   | unlabel(names: Names)  // leave these names to inference again
   | join(name: Spelling, others: Names)  // list the other names under the first
   | split(names: Names)  // undo the joins of these names
+  | within(outer: Spelling, names: Names)  // say that the other names lie within the first
+  | detach(names: Names)  // take these names out of all that they were put within
 
 type Names = List<Spelling> where it.size > 0
 
@@ -126,6 +128,8 @@ fn run(top: Path, top_name: Str, command: Command, edit problems: List<Text>) {
     :unlabel(spellings) => print(teach(top, :set_role(none), spellings))
     :join(name, others) => print(teach(top, :join, [name] + others))
     :split(spellings) => print(teach(top, :split, spellings))
+    :within(outer, spellings) => print(teach(top, :put_within(outer), spellings))
+    :detach(spellings) => print(teach(top, :detach, spellings))
   }
 }
 

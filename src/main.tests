@@ -331,6 +331,7 @@ test "the labels file accepts the same names and kinds as the commands do" with 
     ("ignore '?'", `{"name": "?", "ignored": true}`),
     ("label '?' Huế", `{"name": "Huế", "kind": "?"}`),
     ("join '?' Huế", `{"name": "Huế", "joined_to": "?"}`),
+    ("within '?' Huế", `{"name": "Huế", "within": ["?"]}`),
   ]
 
   (command, entry) = each(pairs)
@@ -502,6 +503,9 @@ table Concurrent | arguments: Str {
   ignore         | "s ignore Hue"
   join           | "s join Huế Hue"
   split          | "s split Hue"
+  within         | "s within Huế Hue"
+  other_way      | "s within Hue Huế"
+  detach         | "s detach Hue"
   find           | "s find Huế"
 }
 
@@ -1057,5 +1061,53 @@ test "inferred kinds nest and flag as labelled ones do, in every order" with sce
     order = List.filled_by(3, _ => each(staff_model.Kind.all))
     check_queries(shelf, [], order)
     check_queries(shelf, [:dotted], order)
+  })
+}
+
+test "what a name lies within is saved in its entry until it's detached" with scenarios {
+  with_shelf(["Huế/a"], () => {
+    expect output("within 'Hà Nội' 'Ba Đình' 'Cầu Giấy'")
+      == "Ba Đình: within Hà Nội\nCầu Giấy: within Hà Nội\n"
+    expect output("within 'Nội thành' 'Ba Đình'") == "Ba Đình: within Nội thành\n"
+    expect output("detach 'Cầu Giấy' 'Hà Nội'") == "Cầu Giấy: detached\nHà Nội: detached\n"
+    entry = `{"name":"Ba Đình","ignored":false,"within":["Hà Nội","Nội thành"]}`
+    expect read_file("s/.shelf-labels.json") == "\{\"names\": [\n  {entry}\n]}\n"
+  })
+}
+
+test "a command that would put a label within itself saves nothing" with scenarios {
+  with_shelf(["a/x"], () => {
+    expect run_command("s within a b A")
+      == CommandResult { exit_code: 2, stderr: "shelf: a would lie within itself\n" }
+    expect read_file("s/.shelf-labels.json") is none
+
+    for command in ["within a b", "within b c", "join c d", "label tỉnh a", "label quận c"] {
+      _ = output(command)
+    }
+
+    saved = read_file("s/.shelf-labels.json")
+    ran = run_command(
+      "s {each("within c e a", "within d c", "join a b", "join e d b", "join a c", "join c e a")}"
+    )
+
+    expect ran.exit_code == 2 and ran.stdout == "" and ran.stderr.contains("within itself")
+    expect read_file("s/.shelf-labels.json") == saved
+  })
+}
+
+test "a labels file with a loop is damaged" with scenarios {
+  entries = each(
+    `{"name": "a", "within": ["A"]}`,
+    `{"name": "a", "within": ["x", "b"]}, {"name": "b", "within": ["a"]}`,
+    `{"name": "a", "within": ["b"]}, {"name": "b", "joined_to": "a"}`,
+  )
+
+  with_shelf(["a/x"], () => {
+    contents = "\{\"names\": [{entries}]}"
+    write_file("s/.shelf-labels.json", contents)
+    ran = run_command(each("s find", "s detach a"))
+    expect ran.exit_code == 2 and ran.stdout == ""
+    expect ran.stderr.contains("is damaged") and ran.stderr.contains("within itself")
+    expect read_file("s/.shelf-labels.json") == contents
   })
 }

@@ -2,9 +2,10 @@
 import ./labels { Labels, Role, role_text }
 import ./labels_file
 import ./names { Id }
+import ./nesting { Nesting }
 import ./report { Report }
 
-pub type Change = set_role(Role?) | join | split
+pub type Change = set_role(Role?) | join | split | put_within(outer: Text) | detach
 
 pub data JoinRefused { name: Text, other: Text, conflict: labels.Conflict }
 
@@ -17,10 +18,25 @@ pub JoinRefused is Shown {
 
 // Saves the change for all the names or for none, and returns a line on where each now stands.
 pub fn teach(shelf: Path, change: Change, spellings: [Text]) -> Report {
-  staff = labels_file.change(shelf, saved => apply(edit saved, change, spellings))
+  staff = labels_file.change(shelf, saved => {
+    if change is :join { refuse_nested(saved, spellings) }
+    apply(edit saved, change, spellings)
+  })
+
   var out = Report()
-  for spelling in spellings { out.add(describe(staff, names.id(spelling))) }
+  for spelling in spellings { out.add(describe(staff, change, names.id(spelling))) }
   out
+}
+
+// Saving would refuse this join too. But nested names often differ in kind, and then the advice to
+// unlabel one would come first, and be no help.
+fn refuse_nested(staff: Labels, spellings: [Text]) {
+  nested = Nesting(staff)
+  joined = spellings.map(spelling => staff.label_of(names.id(spelling)))
+  outers = nested.around(joined.flat_map(label => nested.directly_around(label)))
+  if joined.first_where(label => outers.has(label)) is some(label) {
+    fail nesting.Loop { name: staff.spelling_of(label) }
+  }
 }
 
 fn apply(edit staff: Labels, change: Change, spellings: [Text]) {
@@ -59,7 +75,25 @@ fn apply(edit staff: Labels, change: Change, spellings: [Text]) {
     if change is :join | :split { staff.own_role(other) == (old staff).own_role(other) }
   }
 
+  // `within` adds a link from each name, `detach` drops those from their labels, and nothing else
+  // changes any.
+  claim every pair: (Id, Id) {
+    staff.within.has(pair) == is_linked_after(old staff, change, spellings, pair)
+  }
+
+  // Neither of those changes a role or a join.
+  claim if change is :put_within(_) | :detach {
+    succeeds
+      and identical(staff.roles, old staff.roles)
+      and identical(staff.borrowers, old staff.borrowers)
+      and identical(staff.joins, old staff.joins)
+  }
+
   for at, spelling in spellings {
+    invariant every pair: (Id, Id) {
+      staff.within.has(pair) == is_linked_after(old staff, change, spellings[..at], pair)
+    }
+
     invariant if change is :set_role(role) {
       every done in spellings[..at] { staff.role_of(names.id(done)) == role }
     }
@@ -78,6 +112,8 @@ fn apply(edit staff: Labels, change: Change, spellings: [Text]) {
     match change {
       :set_role(role) => staff.set_role(name, role)
       :split => staff.split(name)
+      :put_within(outer) => staff.put_within(name, staff.spell(outer))
+      :detach => staff.detach(name)
       :join => staff.join(names.id(spellings[0]), name) catch conflict {
         fail JoinRefused { name: spellings[0], other: spelling, conflict }
       }
@@ -89,8 +125,28 @@ spec fn stands_alone(staff: Labels, name: Id) -> Bool {
   every joined, target in staff.joins { joined != name and target != name }
 }
 
-fn describe(staff: Labels, name: Id) -> Text {
+spec fn is_linked_after(before: Labels, change: Change, spellings: [Text], pair: (Id, Id)) -> Bool {
+  match change {
+    :put_within(outer) => before.within.has(pair)
+      or (pair.1 == names.id(outer) and any each in spellings { names.id(each) == pair.0 })
+    :detach => before.within.has(pair)
+      and every each in spellings { before.label_of(names.id(each)) != before.label_of(pair.0) }
+    :set_role(_) | :join | :split => before.within.has(pair)
+  }
+}
+
+fn describe(staff: Labels, change: Change, name: Id) -> Text {
+  standing: Text = match change {
+    :put_within(outer) => "within {staff.spelling_of(names.id(outer))}"
+    :detach => "detached"
+    :set_role(_) | :join | :split => describe_role(staff, name)
+  }
+
+  "{staff.spelling_of(name)}: {standing}"
+}
+
+fn describe_role(staff: Labels, name: Id) -> Text {
   role = role_text(staff.role_of(name))
-  target = staff.joins.get(name) else return "{staff.spelling_of(name)}: {role}"
-  "{staff.spelling_of(name)}: {role}, listed under {staff.spelling_of(target)}"
+  target = staff.joins.get(name) else return role
+  "{role}, listed under {staff.spelling_of(target)}"
 }

@@ -24,8 +24,8 @@ snapshot() { find s outside ! -type d ! -name .shelf-labels.json -printf '%p %i 
 opens_advice cat s/a/advice > /dev/null || { echo "the trace doesn't show what's opened"; exit 1; }
 
 snapshot > before
-for command in 'label kind a b' 'ignore c' 'unlabel c' 'join a c' 'split c' survey 'find a' \
-    'find -0' browse 'browse a --by kind' scattered 'scattered b'; do
+for command in 'label kind a b' 'ignore c' 'unlabel c' 'join a c' 'split c' 'within a c' survey \
+    'find a' 'find -0' browse 'browse a --by kind' scattered 'scattered b' 'detach c'; do
   if opens_advice "$PROGRAM" s $command; then echo "$command opened an advice file"; exit 1; fi
 done
 

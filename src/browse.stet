@@ -9,7 +9,7 @@ import ./report { Report }
 // shows what else they could be narrowed by.
 pub fn browse(shelf: Catalog, chosen: [Id], order: [Kind]) -> Report {
   var out = Report()
-  folders = catalog.narrow(shelf.folders, chosen).filter(folder => not folder.documents.is_empty())
+  folders = shelf.narrow(shelf.folders, chosen).filter(folder => not folder.documents.is_empty())
   out.add("{shelf.subject(chosen)}: {report.documents(catalog.count_documents(folders))}")
   if folders.is_empty() { return out }
 
@@ -25,20 +25,32 @@ pub fn browse(shelf: Catalog, chosen: [Id], order: [Kind]) -> Report {
   }
 
   for kind in shelf.kinds() {
-    groups = group_by_kind(shelf, folders, kind)
-    choices = in_order(shelf, groups.keys())
+    counts = count_by_kind(shelf, folders, kind)
+    choices = in_order(shelf, counts.keys())
       .filter(label => { not (label is some(known) and chosen.has(known)) })
 
     if choices.all(label => label is none) { continue }
     out.section("Narrow by {kind.text}", choices.map(label => {
-      [title(shelf, kind, label), "{catalog.count_documents(groups[label])}"]
+      [title(shelf, kind, label), "{counts[label]}"]
     }))
   }
 
   out
 }
 
-// Lists each folder under every label of this kind that its path names, or else under none.
+// This doesn't build the groups, which would copy a folder for each label in a chain above it.
+fn count_by_kind(shelf: Catalog, folders: [Folder], kind: Kind) -> Map<Id?, Int> {
+  var counts = Map<Id?, Int>()
+  for folder in folders {
+    for label in headings(shelf, folder, kind) {
+      counts.get_or_insert(label, 0) += folder.documents.size
+    }
+  }
+
+  counts
+}
+
+// Lists each folder under each of its labels of this kind, outer ones too, or else under none.
 fn group_by_kind(shelf: Catalog, folders: [Folder], kind: Kind) -> Map<Id?, List<Folder>> {
   claim every heading: Id? {
     (result.get(heading) else [])
@@ -77,8 +89,8 @@ fn group_by_kind(shelf: Catalog, folders: [Folder], kind: Kind) -> Map<Id?, List
 
 spec fn goes_under(shelf: Catalog, folder: Folder, kind: Kind, heading: Id?) -> Bool {
   match heading {
-    some(label) => folder.labels.has(label) and shelf.kind_of(label) == kind
-    none => every label in folder.labels { shelf.kind_of(label) != kind }
+    some(label) => shelf.is_under(folder, label) and shelf.kind_of(label) == kind
+    none => not shelf.is_under_kind(folder, kind)
   }
 }
 
@@ -86,14 +98,14 @@ spec fn goes_under(shelf: Catalog, folder: Folder, kind: Kind, heading: Id?) -> 
 fn headings(shelf: Catalog, folder: Folder, kind: Kind) -> Set<Id?> {
   // A path with two provinces is listed under both, and under no other.
   claim every label: Id {
-    result.has(label) == (folder.labels.has(label) and shelf.kind_of(label) == kind)
+    result.has(label) == (shelf.is_under(folder, label) and shelf.kind_of(label) == kind)
   }
 
   // No document drops out for lack of a province.
-  claim result.has(none) == every label in folder.labels { shelf.kind_of(label) != kind }
+  claim result.has(none) == not shelf.is_under_kind(folder, kind)
 
   var found = Set<Id?>()
-  for label in folder.labels {
+  for label in shelf.labels_over(folder) {
     if shelf.kind_of(label) == kind { found.add(label) }
   }
 

@@ -3,6 +3,7 @@ import ./inference { Guess }
 import ./labels { Labels }
 import ./listing { Document, Listing }
 import ./names { Id, Kind }
+import ./nesting { Nesting }
 import ./outline { Outline }
 
 // `labels` has one item for each name in `path`, from the top down.
@@ -11,12 +12,14 @@ pub data Folder { path: Text, labels: List<Id>, documents: List<Document> }
 pub type Catalog {
   pub readonly folders: List<Folder>,
   pub readonly staff: Labels,
-  // Every label that a folder has, and the spelling to show for it.
+  pub readonly nesting: Nesting,
+  // Every label that a folder is under, and the spelling to show for it.
   pub readonly spellings: Map<Id, Text>,
   // This is private so that no other module can take a guess over staff's word.
   guesses: Map<Id, Guess>,
 }
   claim @folders.all_distinct(folder => folder.path)
+  claim @nesting.follows(@staff)
   // A folder's labels are the names in its own path, after staff's joins.
   claim every folder in @folders {
     folder.labels == listing.names_in(folder.path).map(name => @staff.label_of(names.id(name)))
@@ -41,7 +44,13 @@ pub fn Catalog.new(found: Listing, take staff: Labels) -> Catalog {
   })
 
   guesses = inference.infer(Outline(folders.map(folder => folder.labels)), staff)
-  Catalog { spellings: choose_spellings(folders, staff), folders, staff, guesses }
+  nesting = Nesting(staff) catch _ { panic("labels with a loop aren't loaded") }
+  var spellings = choose_spellings(folders, staff)
+  for label in nesting.around(spellings.keys()) {
+    if not spellings.has(label) { spellings[label] = staff.spelling_of(label) }
+  }
+
+  Catalog { spellings, folders, staff, nesting, guesses }
 }
 
 // Chooses the spelling that most folders use, and for joined names, one of the name staff kept.
@@ -118,14 +127,29 @@ pub fn Catalog.subject(self, chosen: [Id]) -> Text {
   @spelled(chosen).join(" + ")
 }
 
-// Returns the folders whose paths name all the chosen labels.
-pub fn narrow(folders: [Folder], chosen: [Id]) -> List<Folder> {
+pub spec fn Catalog.is_under(self, folder: Folder, label: Id) -> Bool {
+  @nesting.is_under(folder.labels, label)
+}
+
+pub spec fn Catalog.is_under_kind(self, folder: Folder, kind: Kind) -> Bool {
+  any label: Id { @is_under(folder, label) and @kind_of(label) == kind }
+}
+
+// Returns the labels on the folder's path, and all that they lie within.
+pub fn Catalog.labels_over(self, folder: Folder) -> Set<Id> {
+  claim every label: Id { result.has(label) == @is_under(folder, label) }
+
+  @nesting.around(folder.labels)
+}
+
+// Returns the folders that are under all the chosen labels.
+pub fn Catalog.narrow(self, folders: [Folder], chosen: [Id]) -> List<Folder> {
   claim every folder in result {
-    folders.has(folder) and every label in chosen { folder.labels.has(label) }
+    folders.has(folder) and every label in chosen { @is_under(folder, label) }
   }
 
   claim every folder in folders {
-    if every label in chosen { folder.labels.has(label) } { result.has(folder) }
+    if every label in chosen { @is_under(folder, label) } { result.has(folder) }
   }
 
   // No folder is listed twice.
@@ -133,32 +157,35 @@ pub fn narrow(folders: [Folder], chosen: [Id]) -> List<Folder> {
     result.all_distinct(folder => folder.path)
   }
 
-  folders.filter(folder => chosen.all(label => folder.labels.has(label)))
+  // Searching down from each choice follows a long chain once, and not once for each folder.
+  wanted = chosen.map(label => @nesting.inside([label]))
+  folders.filter(folder => wanted.all(labels => folder.labels.any(label => labels.has(label))))
 }
 
 // Narrowing by one choice and then another gives the same folders in either order.
 pub proof fn order_of_choices_is_ignored(
+  shelf: Catalog,
   folders: [Folder],
   first: [Id],
   second: [Id],
   folder: Folder,
 ) {
-  claim narrow(narrow(folders, first), second).has(folder)
-    == narrow(narrow(folders, second), first).has(folder)
+  claim shelf.narrow(shelf.narrow(folders, first), second).has(folder)
+    == shelf.narrow(shelf.narrow(folders, second), first).has(folder)
 }
 
 pub fn count_documents(folders: [Folder]) -> Int { folders.sum(folder => folder.documents.size) }
 
-// Counts the documents under each label. A path that has a label twice counts once.
-pub fn count_by_label(folders: [Folder]) -> Map<Id, Int> {
+// Counts the documents under each label. One that's under a label in two ways counts once.
+pub fn Catalog.count_by_label(self) -> Map<Id, Int> {
   claim every label: Id {
     (result.get(label) else 0)
-      == folders.sum(folder => if folder.labels.has(label) { folder.documents.size } else { 0 })
+      == @folders.sum(folder => if @is_under(folder, label) { folder.documents.size } else { 0 })
   }
 
   var counts = Map<Id, Int>()
-  for folder in folders {
-    for label in Set.of(folder.labels) { counts.get_or_insert(label, 0) += folder.documents.size }
+  for folder in @folders {
+    for label in @labels_over(folder) { counts.get_or_insert(label, 0) += folder.documents.size }
   }
 
   counts

@@ -21,9 +21,11 @@ pub fn no_such_name(shelf: Catalog, spelling: Str) -> Text {
   "no folder is named {spelling}. Did you mean {alike.sorted().join(" or ")}?"
 }
 
-// Returns a remark on each name that staff gave a role, but that's on no folder, as after a typo.
+// Returns a remark on each name that staff gave a role or gave to `within`, but that isn't on the
+// shelf, as after a typo.
 pub fn unused_labels(shelf: Catalog) -> List<Text> {
-  unused =
-    shelf.staff.roles.keys().filter(name => not shelf.spellings.has(shelf.staff.label_of(name)))
+  var given = Set.of(shelf.staff.roles.keys())
+  for (inner, outer) in shelf.staff.within { given.extend([inner, outer]) }
+  unused = given.keys().filter(name => not shelf.spellings.has(shelf.staff.label_of(name)))
   unused.map(name => no_such_name(shelf, shelf.staff.spelling_of(name)))
 }

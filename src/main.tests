@@ -1111,3 +1111,78 @@ test "a labels file with a loop is damaged" with scenarios {
     expect read_file("s/.shelf-labels.json") == contents
   })
 }
+
+fn with_districts(scene: fn()) {
+  paths: List<Str> = [
+    "Hà Nội/Đất đai/a.txt",
+    "Đất đai/Ba Đình/b.txt",
+    "Hà Nội/Cầu Giấy/Đất đai/c.txt",
+    "Đất đai/d.txt",
+    "Huế/Đất đai/e.txt",
+    "Huế/Ba Đình/f.txt",
+  ]
+
+  with_shelf(paths, () => {
+    _ = output("label quận 'Ba Đình' 'Cầu Giấy'")
+    _ = output("label tỉnh Huế 'Hà Nội'")
+    _ = output("label 'chủ đề' 'Đất đai'")
+    _ = output("within 'Hà Nội' 'Ba Đình' 'Cầu Giấy'")
+    scene()
+  })
+}
+
+test "a province's documents and branches include those of its districts" with scenarios {
+  with_districts(() => {
+    expect output("find 'Hà Nội' 'Đất đai'") == """
+      s/Hà Nội/Cầu Giấy/Đất đai/c.txt
+      s/Hà Nội/Đất đai/a.txt
+      s/Đất đai/Ba Đình/b.txt
+
+      """
+
+    expect output("browse").ends_with("tỉnh\n  Hà Nội     4\n  Huế        2\n  (no tỉnh)  1\n")
+    expect output("scattered").ends_with("tỉnh\n  Hà Nội  3 branches  4 documents\n")
+    expect output("scattered 'Hà Nội'") == """
+      Hà Nội: 4 documents in 3 branches
+        Huế/Ba Đình/      1  tỉnh > quận
+        Hà Nội/           2  tỉnh
+        Đất đai/Ba Đình/  1  chủ đề > quận
+
+      """
+  })
+}
+
+test "an outer name is on the shelf if something within it is, and gets no guess" with scenarios {
+  with_shelf(["Huế/a", "Vinh/b"], () => {
+    for command in [
+      "label tỉnh Huế Hue",
+      "join Huế Huê",
+      "within Trung Huê Vinh Hue",
+      "within 'Đất liền' Huế Trung",
+      "within Trung Huế",
+      "within Nam 'Cà Mau'",
+    ] {
+      _ = output(command)
+    }
+
+    expect output("find 'Đất liền'") == "s/Huế/a\ns/Vinh/b\n"
+    expect run_command("s find Nam").exit_code == 1
+    expect output("survey") == """
+      2 documents in 2 folders
+
+      tỉnh
+        Huế   1  staff label; includes Huê; within Đất liền, Trung
+        Vinh  1  inferred: sits beside Huế; within Trung
+
+      Not placed
+        Đất liền  2
+        Trung     2  within Đất liền
+
+      Staff labels that match nothing
+        no folder is named Hue. Did you mean Huế?
+        no folder is named Cà Mau
+        no folder is named Nam
+
+      """
+  })
+}

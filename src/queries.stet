@@ -57,26 +57,26 @@ pub fn kinds_named(shelf: Catalog, spellings: [Text]) -> List<Kind> {
   Set.of(kinds).keys()
 }
 
-// Returns the paths of the documents that have all the labels, starting from the folder `top`.
+// Returns the paths of the documents that are under all the labels, starting from the folder `top`.
 pub fn find(shelf: Catalog, chosen: [Id], top: Str) -> List<Text> {
   // No document is missed.
   claim every folder in shelf.folders {
-    if every label in chosen { folder.labels.has(label) } {
+    if every label in chosen { shelf.is_under(folder, label) } {
       every document in folder.documents { result.has(full_path(top, folder, document)) }
     }
   }
 
-  // Nothing comes from a folder that lacks a label.
+  // Nothing comes from a folder that isn't under them all.
   claim every path in result {
     any folder in shelf.folders {
-      (every label in chosen { folder.labels.has(label) })
+      (every label in chosen { shelf.is_under(folder, label) })
         and any document in folder.documents { path == full_path(top, folder, document) }
     }
   }
 
-  claim result.size == catalog.narrow(shelf.folders, chosen).sum(folder => folder.documents.size)
+  claim result.size == shelf.narrow(shelf.folders, chosen).sum(folder => folder.documents.size)
 
-  folders = catalog.narrow(shelf.folders, chosen)
+  folders = shelf.narrow(shelf.folders, chosen)
   var paths = List<Text>()
   for at, folder in folders {
     invariant every done in folders[..at] {

@@ -2,16 +2,20 @@
 import ./catalog { Catalog, Folder }
 import ./listing
 import ./names { Id }
+import ./nesting { Nesting }
 import ./report { Report }
 
-// A topmost folder whose path names the whole subject. All that's below it is on that subject.
+// A topmost folder that's under the whole subject. All that's below it is on that subject.
 data Branch { labels: List<Id>, documents: Int = 0 }
 
 // Shows the subject's branches, or with no subject, every label that has more than one.
 pub fn scattered(shelf: Catalog, subject: [Id]) -> Report {
   if subject.is_empty() { return overview(shelf) }
   var branches = Map<Text, Branch>()
-  for folder in shelf.folders { add_folder(edit branches, folder, subject) }
+  for folder in shelf.narrow(shelf.folders, subject) {
+    depth = branch_depth(shelf.nesting, folder.labels, subject) else panic("it's on the subject")
+    add_folder(edit branches, folder, depth)
+  }
 
   var out = Report()
   documents = report.documents(branches.values().sum(branch => branch.documents))
@@ -29,8 +33,8 @@ pub fn scattered(shelf: Catalog, subject: [Id]) -> Report {
 fn overview(shelf: Catalog) -> Report {
   var branches = Map<Id, Map<Text, Branch>>()
   for folder in shelf.folders {
-    for label in Set.of(folder.labels) {
-      add_folder(edit branches.get_or_insert(label, Map()), folder, [label])
+    for label, depth in depths(shelf.nesting, folder.labels) {
+      add_folder(edit branches.get_or_insert(label, Map()), folder, depth)
     }
   }
 
@@ -51,30 +55,49 @@ fn overview(shelf: Catalog) -> Report {
   out
 }
 
-// Counts the folder's documents in its branch, if it's on the subject.
-fn add_folder(edit branches: Map<Text, Branch>, folder: Folder, subject: [Id]) {
+// Counts the folder's documents in the branch that's this far down its path.
+fn add_folder(edit branches: Map<Text, Branch>, folder: Folder, depth: Int) {
   if folder.documents.is_empty() { return }
-  depth = branch_depth(folder.labels, subject) else return
   path = listing.names_in(folder.path)[..depth].join("/")
   edit branch =
     branches.get_or_insert_by(path, () => Branch { labels: copy folder.labels[..depth] })
   branch.documents += folder.documents.size
 }
 
-// Returns how many of the path's names it takes to name the whole subject.
-fn branch_depth(path: [Id], subject: [Id]) -> Int? {
-  claim (result is not none) == every label in subject { path.has(label) }
+// Returns how many of the path's names it takes to be under the whole subject.
+fn branch_depth(nesting: Nesting, path: [Id], subject: [Id]) -> Int? {
+  claim (result is not none) == every label in subject { nesting.is_under(path, label) }
 
-  // The branch names the whole subject, and the folder above it doesn't.
+  // The branch is under the whole subject, and the folder above it isn't.
   claim if result is some(needed) {
-    0 <= needed <= path.size and every label in subject { path[..needed].has(label) }
+    0 <= needed <= path.size and every label in subject { nesting.is_under(path[..needed], label) }
   }
 
   claim if result is some(needed) and needed > 0 {
-    any label in subject { not path[..needed - 1].has(label) }
+    any label in subject { not nesting.is_under(path[..needed - 1], label) }
   }
 
+  each_needs = depths(nesting, path)
   var depth = 0
-  for label in subject { depth = max(depth, (try path.find(label)) + 1) }
+  for label in subject { depth = max(depth, try each_needs.get(label)) }
   depth
+}
+
+// Returns the same for each label that the path is under.
+fn depths(nesting: Nesting, path: [Id]) -> Map<Id, Int> {
+  claim every label: Id { result.has(label) == nesting.is_under(path, label) }
+  claim every label, needed in result {
+    0 < needed <= path.size
+      and nesting.is_in(path[needed - 1], label)
+      and not nesting.is_under(path[..needed - 1], label)
+  }
+
+  var found = Map<Id, Int>()
+  for at, name in path {
+    for label in nesting.around([name]) {
+      if not found.has(label) { found[label] = at + 1 }
+    }
+  }
+
+  found
 }

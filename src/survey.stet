@@ -8,7 +8,7 @@ import ./report { Report }
 
 pub fn survey(shelf: Catalog) -> Report {
   var out = Report()
-  counts = catalog.count_by_label(shelf.folders)
+  counts = shelf.count_by_label()
   all = shelf.sorted(shelf.spellings.keys())
   folders = (shelf.folders.size - 1).with_noun("folder", "folders")  // The top doesn't count.
   out.add("{report.documents(catalog.count_documents(shelf.folders))} in {folders}")
@@ -53,9 +53,12 @@ fn remarks(shelf: Catalog, label: Id) -> List<Text> {
     :ignored | :unplaced => []
   }
 
-  reason + shelf.staff.joins.filter_map((joined, target) => {
+  included = shelf.staff.joins.filter_map((joined, target) => {
     if target == label { joined_remark(shelf.staff, joined) } else { none }
   })
+
+  outers = shelf.spelled(shelf.sorted(shelf.nesting.directly_around(label)))
+  reason + included + if outers.is_empty() { [] } else { ["within {outers.join(", ")}"] }
 }
 
 // A joined name's own role may differ from the one that it has now, and that mustn't be hidden.

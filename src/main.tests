@@ -1186,3 +1186,89 @@ test "an outer name is on the shelf if something within it is, and gets no guess
       """
   })
 }
+
+test "the survey flags a district that's filed under another province" with scenarios {
+  with_districts(() => {
+    expect output("survey") == """
+      6 documents in 9 folders
+
+      chủ đề
+        Đất đai  5  staff label
+
+      quận
+        Ba Đình   2  staff label; within Hà Nội
+        Cầu Giấy  1  staff label; within Hà Nội
+
+      tỉnh
+        Hà Nội  4  staff label
+        Huế     2  staff label
+
+      Flagged, and listed under each name
+        Huế/Ba Đình/  1  ! tỉnh: Huế + Hà Nội
+
+      """
+  })
+}
+
+fn with_merged_provinces(scene: fn()) {
+  paths: List<Str> = [
+    "Bình Dương/a.txt",
+    "Vũng Tàu/b.txt",
+    "Binh Duong/c.txt",
+    "Hà Nội - Huế/d.txt",
+    "Hồ Chí Minh/Bình Dương/e.txt",
+    "Hồ Chí Minh/f.txt",
+    "Toàn quốc/g.txt",
+  ]
+
+  entries: List<Str> = [
+    `{"name": "Binh Duong", "joined_to": "Bình Dương", "within": ["Hồ Chí Minh"]}`,
+    `{"name": "Bình Dương", "kind": "tỉnh"}`,
+    `{"name": "Huế", "kind": "tỉnh"}`,
+    `{"name": "Hà Nội", "kind": "tỉnh"}`,
+    `{"name": "Hà Nội - Huế", "ignored": true, "within": ["Huế", "Hà Nội"]}`,
+    `{"name": "Hồ Chí Minh", "kind": "tỉnh"}`,
+    `{"name": "Toàn quốc", "ignored": true}`,
+    `{"name": "Vũng Tàu", "kind": "tỉnh", "within": ["Hồ Chí Minh"]}`,
+  ]
+
+  with_shelf(paths, () => {
+    write_file("s/.shelf-labels.json", "\{\"names\": [{entries.join(", ")}]}\n")
+    scene()
+  })
+}
+
+test "a merged province is listed under both of its names, and isn't flagged" with scenarios {
+  with_merged_provinces(() => {
+    ran = run_command("s join 'Hồ Chí Minh' 'Vũng Tàu'")
+    expect ran.exit_code == 2 and ran.stdout == "" and ran.stderr.contains("within itself")
+    expect output("browse --by tỉnh") == """
+      The whole shelf: 7 documents
+
+      Bình Dương (3)
+        Binh Duong/c.txt
+        Bình Dương/a.txt
+        Hồ Chí Minh/Bình Dương/e.txt
+      Hà Nội (1)
+        Hà Nội - Huế/d.txt  ! tỉnh: Hà Nội + Huế
+      Hồ Chí Minh (5)
+        Binh Duong/c.txt
+        Bình Dương/a.txt
+        Hồ Chí Minh/f.txt
+        Hồ Chí Minh/Bình Dương/e.txt
+        Vũng Tàu/b.txt
+      Huế (1)
+        Hà Nội - Huế/d.txt  ! tỉnh: Hà Nội + Huế
+      Vũng Tàu (1)
+        Vũng Tàu/b.txt
+      (no tỉnh) (1)
+        Toàn quốc/g.txt
+
+      """
+
+    expect output("detach 'Bình Dương' 'Hà Nội - Huế'")
+      == "Bình Dương: detached\nHà Nội - Huế: detached\n"
+    expect output("survey")
+      .ends_with("each name\n  Hồ Chí Minh/Bình Dương/  1  ! tỉnh: Hồ Chí Minh + Bình Dương\n")
+  })
+}

@@ -1,4 +1,5 @@
 // The `browse` command, which narrows the catalog, and shows what's left in any order.
+import ./callers { is_general, select }
 import ./catalog { Catalog, Folder }
 import ./flags
 import ./listing
@@ -7,21 +8,21 @@ import ./report { Report }
 
 // With an order, shows the documents as if everyone had nested their folders that way. Without one,
 // shows what else they could be narrowed by.
-pub fn browse(shelf: Catalog, chosen: [Id], order: [Kind]) -> Report {
+pub fn browse(shelf: Catalog, chosen: [Id], callers: [Id], order: [Kind]) -> Report {
   var out = Report()
-  folders = shelf.narrow(shelf.folders, chosen).filter(folder => not folder.documents.is_empty())
-  out.add("{shelf.subject(chosen)}: {report.documents(catalog.count_documents(folders))}")
+  folders = select(shelf, chosen, callers).filter(folder => not folder.documents.is_empty())
+  out.add("{subject(shelf, chosen, callers)}: {report.documents(catalog.count_documents(folders))}")
   if folders.is_empty() { return out }
 
   if not order.is_empty() {
     out.add("")
-    add_tree(edit out, shelf, folders, order, "")
+    add_tree(edit out, shelf, folders, callers, order, "")
     return out
   }
 
-  if not chosen.is_empty() {
+  if not chosen.is_empty() or not callers.is_empty() {
     out.heading("Documents")
-    add_documents(edit out, shelf, folders, "  ")
+    add_documents(edit out, shelf, folders, callers, "  ")
   }
 
   for kind in shelf.kinds() {
@@ -36,6 +37,14 @@ pub fn browse(shelf: Catalog, chosen: [Id], order: [Kind]) -> Report {
   }
 
   out
+}
+
+fn subject(shelf: Catalog, chosen: [Id], callers: [Id]) -> Text {
+  if callers.is_empty() { return shelf.subject(chosen) }
+
+  // A caller's label that isn't on the shelf has its kind from staff, so they've spelled it.
+  spelled = callers.map(label => shelf.spellings.get(label) else shelf.staff.spelling_of(label))
+  "{shelf.subject(chosen)}, for {spelled.join(" + ")}"
 }
 
 // This doesn't build the groups, which would copy a folder for each label in a chain above it.
@@ -125,21 +134,30 @@ fn title(shelf: Catalog, kind: Kind, label: Id?) -> Text {
   if label is some(known) { shelf.spellings[known] } else { "(no {kind.text})" }
 }
 
-fn add_tree(edit out: Report, shelf: Catalog, folders: [Folder], order: [Kind], indent: Str) {
-  kind = order.first() else return add_documents(edit out, shelf, folders, indent)
+fn add_tree(
+  edit out: Report,
+  shelf: Catalog,
+  folders: [Folder],
+  callers: [Id],
+  order: [Kind],
+  indent: Str,
+) {
+  kind = order.first() else return add_documents(edit out, shelf, folders, callers, indent)
   groups = group_by_kind(shelf, folders, kind)
   for label in in_order(shelf, groups.keys()) {
     out.add("{indent}{title(shelf, kind, label)} ({catalog.count_documents(groups[label])})")
-    add_tree(edit out, shelf, groups[label], order[1..], "{indent}  ")
+    add_tree(edit out, shelf, groups[label], callers, order[1..], "{indent}  ")
   }
 }
 
-fn add_documents(edit out: Report, shelf: Catalog, folders: [Folder], indent: Str) {
+fn add_documents(edit out: Report, shelf: Catalog, folders: [Folder], callers: [Id], indent: Str) {
   for folder in folders {
+    general = is_general(shelf, folder, callers)
     flag = flags.flag(shelf, folder)
     for document in folder.documents {
       var line = "{indent}{listing.join_path(folder.path, document.name)}"
       if document.is_link { line.add("  (link)") }
+      if general { line.add("  (general)") }
       if flag is some(remark) { line.add("  {remark}") }
       out.add(line)
     }

@@ -69,16 +69,18 @@ type Command =
 type Names = List<Spelling> where it.size > 0
 
 data Browse {
-  by: List<Text>,  // nest the documents by this kind; repeat it for each level
+  by: List<Text>,       // nest the documents by this kind; repeat it for each level
+  callers: List<Text>,  // keep what's under this name, and what's general; may be repeated
 }
 
 data Find {
-  null: Bool,  // print each path's exact bytes and then a NUL, for xargs -0
+  null: Bool,           // print each path's exact bytes and then a NUL, for xargs -0
+  callers: List<Text>,  // keep what's under this name, and what's general; may be repeated
 }
 
 Options is cli.Cli { shelf as "SHELF", command as "COMMAND" }
-Browse is cli.Cli { by as "--by KIND" }
-Find is cli.Cli { null as "-0 --null" }
+Browse is cli.Cli { by as "--by KIND", callers as "--for NAME" }
+Find is cli.Cli { null as "-0 --null", callers as "--for NAME" }
 
 table Exit   | code: u8 {
   done       | 0
@@ -113,11 +115,14 @@ fn run(top: Path, top_name: Str, command: Command, edit problems: List<Text>) {
     :browse(spellings, options) => {
       shelf = queries.open(top, edit problems)
       chosen = queries.labels_named(shelf, spellings)
-      print(browse.browse(shelf, chosen, queries.kinds_named(shelf, options.by)))
+      callers = queries.callers_named(shelf, options.callers)
+      print(browse.browse(shelf, chosen, callers, queries.kinds_named(shelf, options.by)))
     }
     :find(spellings, options) => {
       shelf = queries.open(top, edit problems)
-      print_paths(queries.find(shelf, queries.labels_named(shelf, spellings), top_name), options)
+      chosen = queries.labels_named(shelf, spellings)
+      callers = queries.callers_named(shelf, options.callers)
+      print_paths(queries.find(shelf, chosen, callers, top_name), options)
     }
     :scattered(spellings) => {
       shelf = queries.open(top, edit problems)

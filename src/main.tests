@@ -80,6 +80,7 @@ const queries_to_try: List<Str> = [
   "find -0 Huế",
   "browse",
   "browse 'Đất đai' --by năm --by tỉnh",
+  "browse --for Huế",
   "scattered",
   "scattered 'Đất đai'",
 ]
@@ -1270,5 +1271,75 @@ test "a merged province is listed under both of its names, and isn't flagged" wi
       == "Bình Dương: detached\nHà Nội - Huế: detached\n"
     expect output("survey")
       .ends_with("each name\n  Hồ Chí Minh/Bình Dương/  1  ! tỉnh: Hồ Chí Minh + Bình Dương\n")
+  })
+}
+
+test "a caller gets their district's guidance, and what's general" with scenarios {
+  with_districts(() => {
+    expect output("browse 'Đất đai' --for 'Ba Đình'") == """
+      Đất đai, for Ba Đình: 3 documents
+
+      Documents
+        Hà Nội/Đất đai/a.txt  (general)
+        Đất đai/d.txt  (general)
+        Đất đai/Ba Đình/b.txt
+
+      Narrow by quận
+        Ba Đình    1
+        (no quận)  2
+
+      Narrow by tỉnh
+        Hà Nội     2
+        (no tỉnh)  1
+
+      """
+  })
+}
+
+test "a caller from a merged province gets the new one's guidance too" with scenarios {
+  with_merged_provinces(() => {
+    expect output("find --for 'Bình Dương'") == """
+      s/Binh Duong/c.txt
+      s/Bình Dương/a.txt
+      s/Hồ Chí Minh/f.txt
+      s/Hồ Chí Minh/Bình Dương/e.txt
+      s/Toàn quốc/g.txt
+
+      """
+  })
+}
+
+test "a document has to pass every --for, and is marked if it's general for any" with scenarios {
+  with_shelf(["Huế/2024/a", "Huế/2023/b", "Huế/Vinh/c", "Vinh/2024/d"], () => {
+    make_link("c", "s/Huế/Vinh/e")
+    _ = output("label tỉnh Huế Vinh")
+    _ = output("label năm 2023 2024")
+    expect output("browse --for huế --for 2024 --by năm") == """
+      The whole shelf, for Huế + 2024: 3 documents
+
+      2024 (1)
+        Huế/2024/a
+      (no năm) (2)
+        Huế/Vinh/c  (general)  ! tỉnh: Huế + Vinh
+        Huế/Vinh/e  (link)  (general)  ! tỉnh: Huế + Vinh
+
+      """
+  })
+}
+
+test "a caller's name needs a kind, but no folder" with scenarios {
+  with_shelf(["Huế/a", "b"], () => {
+    refusal = "shelf: --for needs a name with a kind, and"
+    verb = each("find", "browse")
+    expect run_command("s {verb} --for Huế")
+      == CommandResult { exit_code: 1, stderr: "{refusal} Huế has none\n" }
+    expect run_command("s {verb} --for Hue") == CommandResult {
+      exit_code: 1,
+      stderr: "{refusal} Hue has none: no folder is named Hue. Did you mean Huế?\n",
+    }
+
+    _ = output("label tỉnh Huế Vinh")
+    expect output("browse --for Vinh")
+      == "The whole shelf, for Vinh: 1 document\n\nDocuments\n  b  (general)\n"
   })
 }

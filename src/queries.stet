@@ -1,12 +1,13 @@
 // What the commands that only read have in common. Each reads the shelf afresh, so no answer is
 // stale.
+import ./callers { is_wanted, select }
 import ./catalog { Catalog, Folder }
 import ./hints
 import ./labels_file
 import ./listing { Document }
 import ./names { Id, Kind }
 
-// A name that the user asked for and that isn't on the shelf.
+// A name that the user asked for and that isn't on the shelf, or a caller's that has no kind.
 pub data NotFound { message: Text }
 
 pub NotFound is Shown {
@@ -41,6 +42,28 @@ pub fn labels_named(shelf: Catalog, spellings: [Text]) -> List<Id> {
   })
 }
 
+// A caller's name needs no folder, but with no kind, all that's filed elsewhere would be general.
+pub fn callers_named(shelf: Catalog, spellings: [Text]) -> List<Id> {
+  claim if succeeds {
+    result == spellings.map(each => shelf.staff.label_of(names.id(each)))
+  }
+
+  claim succeeds == every each in spellings {
+    shelf.kind_of(shelf.staff.label_of(names.id(each))) is not none
+  }
+
+  spellings.map(spelling => {
+    label = shelf.staff.label_of(names.id(spelling))
+    if shelf.kind_of(label) is none {
+      var message = "--for needs a name with a kind, and {spelling} has none"
+      if not shelf.spellings.has(label) { message.add(": {hints.no_such_name(shelf, spelling)}") }
+      fail NotFound { message }
+    }
+
+    label
+  })
+}
+
 // A kind that's named twice counts once.
 pub fn kinds_named(shelf: Catalog, spellings: [Text]) -> List<Kind> {
   known = shelf.kinds()
@@ -57,26 +80,27 @@ pub fn kinds_named(shelf: Catalog, spellings: [Text]) -> List<Kind> {
   Set.of(kinds).keys()
 }
 
-// Returns the paths of the documents that are under all the labels, starting from the folder `top`.
-pub fn find(shelf: Catalog, chosen: [Id], top: Str) -> List<Text> {
+// Returns the paths of the documents that are under all the chosen labels and apply to the callers,
+// starting from the folder `top`.
+pub fn find(shelf: Catalog, chosen: [Id], callers: [Id], top: Str) -> List<Text> {
   // No document is missed.
   claim every folder in shelf.folders {
-    if every label in chosen { shelf.is_under(folder, label) } {
+    if is_wanted(shelf, folder, chosen, callers) {
       every document in folder.documents { result.has(full_path(top, folder, document)) }
     }
   }
 
-  // Nothing comes from a folder that isn't under them all.
+  // Nothing comes from a folder that isn't wanted.
   claim every path in result {
     any folder in shelf.folders {
-      (every label in chosen { shelf.is_under(folder, label) })
+      is_wanted(shelf, folder, chosen, callers)
         and any document in folder.documents { path == full_path(top, folder, document) }
     }
   }
 
-  claim result.size == shelf.narrow(shelf.folders, chosen).sum(folder => folder.documents.size)
+  claim result.size == select(shelf, chosen, callers).sum(folder => folder.documents.size)
 
-  folders = shelf.narrow(shelf.folders, chosen)
+  folders = select(shelf, chosen, callers)
   var paths = List<Text>()
   for at, folder in folders {
     invariant every done in folders[..at] {

@@ -25,7 +25,8 @@ opens_advice cat s/a/advice > /dev/null || { echo "the trace doesn't show what's
 
 snapshot > before
 for command in 'label kind a b' 'ignore c' 'unlabel c' 'join a c' 'split c' 'within a c' survey \
-    'find a' 'find -0' browse 'browse a --by kind' scattered 'scattered b' 'detach c'; do
+    'find a' 'find -0' browse 'browse a --by kind' scattered 'scattered b' \
+    'browse --for a' 'detach c'; do
   if opens_advice "$PROGRAM" s $command; then echo "$command opened an advice file"; exit 1; fi
 done
 

@@ -1,0 +1,110 @@
+// Decides which documents apply to a caller. Each `--for` gives one label, such as a district.
+import ./catalog { Catalog, Folder }
+import ./names { Id, Kind }
+
+// The folder is under the caller's label, or is general. "The caller's labels" are that one and all
+// that it lies within.
+pub spec fn applies(shelf: Catalog, folder: Folder, caller: Id) -> Bool {
+  shelf.is_under(folder, caller) or every label: Id {
+    if shelf.is_under(folder, label) and shelf.kind_of(label) is some(kind) {
+      not is_another_part(shelf, label, caller) and not misses_kind(shelf, folder, kind, caller)
+    }
+  }
+}
+
+// The label lies within one of the caller's without being one, as a neighboring district does.
+spec fn is_another_part(shelf: Catalog, label: Id, caller: Id) -> Bool {
+  not shelf.nesting.is_in(caller, label) and any own: Id {
+    shelf.nesting.is_in(caller, own) and shelf.nesting.is_in(label, own)
+  }
+}
+
+// The caller has labels of this kind, and the folder is under none of them.
+spec fn misses_kind(shelf: Catalog, folder: Folder, kind: Kind, caller: Id) -> Bool {
+  (any own: Id {
+    shelf.nesting.is_in(caller, own) and shelf.kind_of(own) == kind
+  })
+    and not any own: Id {
+      shelf.nesting.is_in(caller, own)
+        and shelf.kind_of(own) == kind
+        and shelf.is_under(folder, own)
+    }
+}
+
+// Returns the folders that are under all the chosen labels, and that apply to each of `callers`.
+pub fn select(shelf: Catalog, chosen: [Id], callers: [Id]) -> List<Folder> {
+  claim every folder in result {
+    shelf.folders.has(folder) and is_wanted(shelf, folder, chosen, callers)
+  }
+
+  claim every folder in shelf.folders {
+    if is_wanted(shelf, folder, chosen, callers) { result.has(folder) }
+  }
+
+  claim result.all_distinct(folder => folder.path)
+
+  var folders = shelf.narrow(shelf.folders, chosen)
+  for caller in callers { folders = keep_for(shelf, folders, caller) }
+  folders
+}
+
+pub spec fn is_wanted(shelf: Catalog, folder: Folder, chosen: [Id], callers: [Id]) -> Bool {
+  (every label in chosen { shelf.is_under(folder, label) })
+    and every caller in callers { applies(shelf, folder, caller) }
+}
+
+fn keep_for(shelf: Catalog, folders: [Folder], caller: Id) -> List<Folder> {
+  claim result == folders.filter(folder => applies(shelf, folder, caller))
+
+  own = shelf.nesting.around([caller])
+  own_kinds = kinds_of(shelf, own)
+  parts = shelf.nesting.inside(own.keys())
+  folders.filter(folder => {
+    over = shelf.labels_over(folder)
+    met_kinds = kinds_of(shelf, over.intersection(own))
+    over.has(caller) or over.difference(own).all(label => {
+      kind = shelf.kind_of(label) else return true
+      not parts.has(label) and (met_kinds.has(kind) or not own_kinds.has(kind))
+    })
+  })
+}
+
+fn kinds_of(shelf: Catalog, labels: Set<Id>) -> Set<Kind> {
+  Set.of(labels.filter_map(label => shelf.kind_of(label)))
+}
+
+// Tells whether a folder that `select` kept is general for any of `callers`.
+pub fn is_general(shelf: Catalog, folder: Folder, callers: [Id]) -> Bool {
+  claim result == any caller in callers { not shelf.is_under(folder, caller) }
+
+  callers.any(caller => not shelf.labels_over(folder).has(caller))
+}
+
+// A caller is offered all that's under their label.
+pub proof fn own_guidance_is_kept(shelf: Catalog, folder: Folder, caller: Id) {
+  require shelf.folders.has(folder) and shelf.is_under(folder, caller)
+  claim select(shelf, [], [caller]).has(folder)
+}
+
+// A caller from the province `home` is only offered what's under any `other` province if it's also
+// under a province that they're in.
+pub proof fn no_other_province(
+  shelf: Catalog,
+  chosen: [Id],
+  callers: [Id],
+  caller: Id,
+  home: Id,
+  other: Id,
+) {
+  require callers.has(caller) and shelf.nesting.is_in(caller, home)
+  require shelf.kind_of(home) is not none and shelf.kind_of(other) == shelf.kind_of(home)
+  claim every folder in select(shelf, chosen, callers) {
+    if shelf.is_under(folder, other) {
+      any province: Id {
+        shelf.kind_of(province) == shelf.kind_of(home)
+          and shelf.is_under(folder, province)
+          and shelf.nesting.is_in(caller, province)
+      }
+    }
+  }
+}

@@ -397,7 +397,13 @@ test "a new labels file is shared as its folder is, whatever the umask" (
     make_link("s", "alias")
     others: List<Path> = ["s", "s/Huế", "s/Huế/a"]
     before = others.map(path => access_to(path))
-    expect run_command("{each("s", "alias")} {command.line()}").exit_code == 0
+    ran = run_command("{each("s", "alias")} {command.line()}")
+    if command is :within(outer, inners) and inners.any(inner => inner.means == outer.means) {
+      expect ran.exit_code == 2 and access_to(labels_path) is none
+      return
+    }
+
+    expect ran.exit_code == 0
     expect access_to(labels_path) == Access { mode: permissions & 0o666, group: staff_group }
     expect others.map(path => access_to(path)) == before
   })
@@ -828,15 +834,15 @@ type StaffCommands = List<staff_model.Command> where it.size <= 10
 
 // Runs the command on both the program and the model, and compares what they say.
 fn run_both(edit staff: Staff, command: staff_model.Command) {
-  staff = staff.after(command) else {
+  staff = staff.after(command) catch refusal {
     saved = read_file("s/.shelf-labels.json")
     ran = run_command("s {command.line()}")
-    expect ran.exit_code == 2 and ran.stdout == "" and ran.stderr.starts_with("shelf: can't join")
+    expect ran.exit_code == 2 and ran.stdout == "" and ran.stderr.contains(refusal.wording)
     expect read_file("s/.shelf-labels.json") == saved
     return
   }
 
-  expect output(command.line()) == command.words().map(word => staff.describe(word.means)).join("")
+  expect output(command.line()) == staff.reply(command)
 }
 
 // Returns the survey's rows, each as its heading and then its cells.
@@ -866,6 +872,8 @@ fn check_staff_commands(commands: [staff_model.Command]) {
         remark = row[3..].join("")
         included = remark.split_text("; ").filter(part => part.starts_with("includes"))
         expect included.map(part => copy part).sorted() == staff.remarks(name).sorted()
+        expect remark.ends_with(staff.within_remark(name) else "")
+        expect remark.count("within") == if staff.within_remark(name) is none { 0 } else { 1 }
         match staff.role(name) {
           :labelled(kind) => expect row[0] == kind.shown and remark.starts_with("staff label")
           :ignored => expect row[0] == "Ignored"
@@ -991,6 +999,11 @@ fn check_survey(shelf: Shelf) {
     expect counts == if shelf.has(name) { ["{shelf.under([name]).size}"] } else { [] }
   }
 
+  unmatched = rows.filter(row => row[0].ends_with("match nothing")).map(row => row[1].cut('.').0)
+  missing = shelf.staff.given().filter(name => not shelf.has(shelf.staff.label(name)))
+  expect unmatched.map(remark => copy remark).sorted()
+    == missing.map(name => "no folder is named {name.shown}").sorted()
+
   flagged = rows.filter(row => row[0].starts_with("Flagged")).map(row => row[1..].join(" "))
   expect flagged == shelf.folders.filter_map(folder => {
     count = shelf.documents.count(document => document.folder == folder)
@@ -1011,11 +1024,11 @@ fn check_queries(shelf: Shelf, words: [staff_model.Word], order: [staff_model.Ki
 
   expect unpadded("find {typed}") == shelf.under(chosen).map(document => "s/{document.path()}")
   expect unpadded("scattered {typed}") == shelf.scattered(chosen)
-  expect unpadded("browse {typed}") == shelf.browse(chosen, [])
+  expect unpadded("browse {typed}") == shelf.browse(chosen, [], [])
 
   known = order.filter(kind => shelf.kinds().has(kind))
   by = known.map(kind => " --by {kind.shown}").join("")
-  expect unpadded("browse {typed}{by}") == shelf.browse(chosen, known)
+  expect unpadded("browse {typed}{by}") == shelf.browse(chosen, [], known)
   for kind in order.filter(each => not known.has(each)) {
     expect run_command("s browse {typed} --by {kind.shown}").exit_code == 1
   }
@@ -1034,6 +1047,51 @@ test "every list, count and flag matches a model, whatever staff have said" (
     shelf = build_shelf(filings, examples + commands)
     check_survey(shelf)
     for size in 0..=words.size { check_queries(shelf, words[..size], order) }
+  })
+}
+
+fn check_callers(
+  shelf: Shelf,
+  words: [staff_model.Word],
+  caller_words: [staff_model.Word],
+  kind: staff_model.Kind,
+) {
+  typed = staff_model.spelled(words, " ") + " --for " + staff_model.spelled(caller_words, " --for ")
+  (chosen, callers) = (shelf.labels(words), shelf.labels(caller_words))
+  if chosen.any(label => not shelf.has(label)) or callers.any(label => shelf.kind(label) is none) {
+    for verb in ["find", "browse"] { expect run_command("s {verb} {typed}").exit_code == 1 }
+    return
+  }
+
+  expect unpadded("find {typed}") == shelf.under(chosen, callers).map(each => "s/{each.path()}")
+  expect unpadded("browse {typed}") == shelf.browse(chosen, callers, [])
+  if shelf.kinds().has(kind) {
+    expect unpadded("browse {typed} --by {kind.shown}") == shelf.browse(chosen, callers, [kind])
+  }
+}
+
+type Links = List<(staff_model.Word, staff_model.Word)> where it.size <= 8
+
+test "so does each answer, and each caller's, where most names have kinds and are nested" (
+  filings: Filings,
+  kinds: [staff_model.Kind?; 6],
+  links: Links,
+  words: staff_model.Words,
+  kind: staff_model.Kind,
+) with scenarios {
+  set_time_limit(120s)
+  with_shelf([".keep"], () => {
+    var commands = List<staff_model.Command>()
+    for at, word in staff_model.Word.all {
+      if kinds[at] is some(given) { commands.push(:label(given, [word])) }
+    }
+
+    for (inner, outer) in links { commands.push(:within(outer, [inner])) }
+    shelf = build_shelf(filings, commands)
+    check_survey(shelf)
+    for size in 0..=words.size { check_queries(shelf, words[..size], [kind]) }
+    for word in staff_model.Word.all { check_callers(shelf, [], [word], kind) }
+    for size in 0..words.size { check_callers(shelf, words[..size], words[size..], kind) }
   })
 }
 

@@ -19,13 +19,18 @@ pub fn Shelf.labels(self, words: [Word]) -> List<Name> {
   words.map(word => @staff.label(word.means))
 }
 
-pub fn Shelf.has(self, label: Name) -> Bool { @folders.any(folder => @labels(folder).has(label)) }
+// Returns the labels that the path is under: each of its own, and then what that lies within.
+fn Shelf.over(self, folder: [Word]) -> List<Name> {
+  Set.of(@labels(folder).flat_map(label => [label] + @staff.outers(label))).keys()
+}
+
+pub fn Shelf.has(self, label: Name) -> Bool { @folders.any(folder => @over(folder).has(label)) }
 
 pub fn Shelf.kinds(self) -> List<Kind> {
   Kind.all.filter(kind => Name.all.any(name => @staff.role(name) == :labelled(kind)))
 }
 
-fn Shelf.kind(self, label: Name) -> Kind? {
+pub fn Shelf.kind(self, label: Name) -> Kind? {
   match @staff.role(label) {
     :labelled(kind) => kind
     :ignored => none
@@ -33,16 +38,33 @@ fn Shelf.kind(self, label: Name) -> Kind? {
   }
 }
 
-fn Shelf.names_all(self, folder: [Word], chosen: [Name]) -> Bool {
-  chosen.all(label => @labels(folder).has(label))
+fn Shelf.is_under(self, folder: [Word], chosen: [Name]) -> Bool {
+  chosen.all(label => @over(folder).has(label))
 }
 
-pub fn Shelf.under(self, chosen: [Name]) -> List<Document> {
-  @documents.filter(document => @names_all(document.folder, chosen))
+pub fn Shelf.under(self, chosen: [Name], callers: [Name] = []) -> List<Document> {
+  @documents.filter(document => {
+    @is_under(document.folder, chosen) and callers.all(name => @passes(document.folder, name))
+  })
+}
+
+fn Shelf.passes(self, folder: [Word], name: Name) -> Bool {
+  if @is_under(folder, [name]) { return true }
+  theirs = [name] + @staff.outers(name)
+  is_elsewhere = @over(folder).any(label => {
+    @kind(label) is not none
+      and not theirs.has(label)
+      and @staff.outers(label).any(outer => theirs.has(outer))
+  })
+
+  not is_elsewhere and theirs.filter_map(label => @kind(label)).all(kind => {
+    filed = @labels_of_kind(folder, kind)
+    filed.is_empty() or filed.any(label => theirs.has(label))
+  })
 }
 
 fn Shelf.labels_of_kind(self, folder: [Word], kind: Kind) -> List<Name> {
-  Set.of(@labels(folder)).keys().filter(label => @kind(label) == kind)
+  @over(folder).filter(label => @kind(label) == kind)
 }
 
 fn shown(labels: [Name]) -> Text { labels.map(label => label.shown).join(" + ") }
@@ -51,9 +73,14 @@ fn counted(documents: [Document]) -> Text { documents.size.with_noun("document",
 
 pub fn Shelf.flag(self, folder: [Word]) -> Text? {
   var parts = List<Text>()
-  for kind in @labels(folder).filter_map(label => @kind(label)) {
-    labels = @labels_of_kind(folder, kind)
-    if labels.size > 1 { parts.push_unique("{kind.shown}: {shown(labels)}") }
+  clashing = @over(folder).filter(label => {
+    @kind(label) is some(kind) and @labels_of_kind(folder, kind).any(other => {
+      other != label and not @staff.outers(label).has(other) and not @staff.outers(other).has(label)
+    })
+  })
+
+  for kind in clashing.filter_map(label => @kind(label)) {
+    parts.push_unique("{kind.shown}: {shown(clashing.filter(label => @kind(label) == kind))}")
   }
 
   if parts.is_empty() { none } else { "! {parts.join("; ")}" }
@@ -70,26 +97,35 @@ fn Shelf.groups(self, documents: [Document], kind: Kind) -> List<(Text, List<Doc
   groups.filter(((_, members)) => not members.is_empty())
 }
 
-fn Shelf.tree(self, documents: [Document], order: [Kind]) -> List<Text> {
+fn Shelf.tree(self, documents: [Document], callers: [Name], order: [Kind]) -> List<Text> {
   kind = order.first() else return documents.map(document => {
-    if @flag(document.folder) is some(flag) { "{document.path()}  {flag}" } else { document.path() }
+    var cells: List<Text> = [document.path()]
+    if not @is_under(document.folder, callers) { cells.push("(general)") }
+    if @flag(document.folder) is some(flag) { cells.push(flag) }
+    cells.join("  ")
   })
 
   @groups(documents, kind).flat_map(((heading, members)) => {
-    ["{heading} ({members.size})"] + indented(@tree(members, order[1..]))
+    ["{heading} ({members.size})"] + indented(@tree(members, callers, order[1..]))
   })
 }
 
 fn indented(lines: [Text]) -> List<Text> { lines.map(line => "  {line}") }
 
-pub fn Shelf.browse(self, chosen: [Name], order: [Kind]) -> List<Text> {
-  documents = @under(chosen)
-  subject = if chosen.is_empty() { "The whole shelf" } else { shown(chosen) }
+pub fn Shelf.browse(self, chosen: [Name], callers: [Name], order: [Kind]) -> List<Text> {
+  documents = @under(chosen, callers)
+  var subject: Text = if chosen.is_empty() { "The whole shelf" } else { shown(chosen) }
+  if not callers.is_empty() { subject += ", for {shown(callers)}" }
   var lines: List<Text> = ["{subject}: {counted(documents)}"]
   if documents.is_empty() { return lines }
-  if not order.is_empty() { return lines + @tree(documents, Set.of(order).keys()) }
+  if not order.is_empty() {
+    return lines + @tree(documents, callers, Set.of(order).keys())
+  }
 
-  if not chosen.is_empty() { lines += ["Documents"] + indented(@tree(documents, [])) }
+  if chosen.size + callers.size > 0 {
+    lines += ["Documents"] + indented(@tree(documents, callers, []))
+  }
+
   for kind in Kind.all {
     choices = @groups(documents, kind)
       .filter(((heading, _)) => chosen.all(label => label.shown != heading))
@@ -102,11 +138,11 @@ pub fn Shelf.browse(self, chosen: [Name], order: [Kind]) -> List<Text> {
   lines
 }
 
-// Returns the folders that name the whole subject when their parents don't, and have documents.
+// Returns the folders under the whole subject whose parents aren't, and have documents.
 fn Shelf.branches(self, subject: [Name]) -> List<List<Word>> {
   @folders.filter(folder => {
-    @names_all(folder, subject)
-      and not @names_all(folder[..folder.size - 1], subject)
+    @is_under(folder, subject)
+      and not @is_under(folder[..folder.size - 1], subject)
       and @count_below(folder) > 0
   })
 }

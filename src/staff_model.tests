@@ -37,11 +37,13 @@ pub type Command =
   | unlabel(Words)
   | join(Word, Words)
   | split(Words)
+  | within(Word, Words)
+  | detach(Words)
 
 pub fn Command.words(self) -> List<Word> {
   match self {
-    :label(_, words) | :ignore(words) | :unlabel(words) | :split(words) => words
-    :join(first, others) => [first] + others
+    :label(_, words) | :ignore(words) | :unlabel(words) | :split(words) | :detach(words) => words
+    :join(first, others) | :within(first, others) => [first] + others
   }
 }
 
@@ -52,6 +54,8 @@ pub fn Command.line(self) -> Text {
     :unlabel(_) => "unlabel"
     :join(_, _) => "join"
     :split(_) => "split"
+    :within(_, _) => "within"
+    :detach(_) => "detach"
   }
 
   "{verb} {spelled(@words(), " ")}"
@@ -65,6 +69,8 @@ pub type Staff {
   own: Map<Name, Role>,
   // The role that each group was last given, by its first name.
   latest: Map<Name, Role> = Map(),
+  // The inner and outer names that were typed.
+  links: List<(Name, Name)> = [],
 }
 
 pub fn Staff.new() -> Staff {
@@ -87,19 +93,45 @@ pub fn Staff.role(self, name: Name) -> Role {
   if @own[first] is :unlabelled { @latest[first] } else { @own[first] }
 }
 
-// Returns none if the command should be refused.
-pub fn Staff.after(self, command: Command) -> Staff? {
-  var next = copy self
+// Returns the labels that this one is directly within, in alphabetical order.
+fn Staff.direct_outers(self, label: Name) -> List<Name> {
+  Name.all.filter(outer => @links.any(link => (@label(link.0), @label(link.1)) == (label, outer)))
+}
+
+// Returns all that the label lies within, in alphabetical order.
+pub fn Staff.outers(self, label: Name) -> List<Name> {
+  var found = @direct_outers(label)
+  for _ in Name.all {
+    further = found.flat_map(outer => @direct_outers(outer))
+    found = Name.all.filter(name => found.has(name) or further.has(name))
+  }
+
+  found
+}
+
+// Each refusal comes with what its message has to say.
+pub table Refusal | wording: Str {
+  conflict        | "shelf: can't join"
+  own_outer       | "within itself"
+}
+
+pub fn Staff.after(self, command: Command) -> Staff {
+  var next = copy self, has_conflict = false
   for word in command.words() {
     match command {
       :label(kind, _) => next.give(word.means, :labelled(kind))
       :ignore(_) => next.give(word.means, :ignored)
       :unlabel(_) => next.give(word.means, :unlabelled)
-      :join(first, _) => if not next.join(first.means, word.means) { return none }
+      :join(first, _) => if not next.join(first.means, word.means) { has_conflict = true }
       :split(_) => next.split(word.means)
+      :within(_, _) => {}
+      :detach(_) => next.links.retain(link => @label(link.0) != @label(word.means))
     }
   }
 
+  if command is :within(outer, words) { next.links += words.map(word => (word.means, outer.means)) }
+  if Name.all.any(name => next.outers(name).has(name)) { fail Refusal.own_outer }
+  if has_conflict { fail Refusal.conflict }
   next
 }
 
@@ -112,14 +144,14 @@ fn Staff.give(edit self, name: Name, role: Role) {
   @latest[@label(name)] = role
 }
 
+// Returns false if the two have different roles.
 fn Staff.join(edit self, first: Name, other: Name) -> Bool {
   roles = Set.of([@role(first), @role(other)]).keys().filter(role => role != :unlabelled)
-  if roles.size > 1 { return false }
   merged = Set.of(@group(first) + @group(other)).keys()
   @groups.retain(group => not merged.has(group[0]))
   @groups.push(merged)
   @latest[merged[0]] = roles.first() else :unlabelled
-  true
+  roles.size <= 1
 }
 
 fn Staff.split(edit self, name: Name) {
@@ -145,8 +177,32 @@ pub fn Staff.remarks(self, label: Name) -> List<Text> {
   })
 }
 
-// Returns the line that a staff command prints about the name.
-pub fn Staff.describe(self, name: Name) -> Text {
+pub fn Staff.within_remark(self, label: Name) -> Text? {
+  outers = @direct_outers(label).map(outer => outer.shown)
+  if outers.is_empty() { none } else { "within {outers.join(", ")}" }
+}
+
+// Returns the names that staff gave a role, or gave to `within`.
+pub fn Staff.given(self) -> List<Name> {
+  Name.all.filter(name => {
+    @own[name] is not :unlabelled
+      or (@label(name) == name and @role(name) is not :unlabelled)
+      or @links.any(link => link.0 == name or link.1 == name)
+  })
+}
+
+// Returns what the command that led to this state prints.
+pub fn Staff.reply(self, command: Command) -> Text {
+  lines: List<Text> = match command {
+    :within(outer, words) => words.map(word => "{word.means.shown}: within {outer.means.shown}\n")
+    :detach(words) => words.map(word => "{word.means.shown}: detached\n")
+    else => command.words().map(word => @describe(word.means))
+  }
+
+  lines.join("")
+}
+
+fn Staff.describe(self, name: Name) -> Text {
   role = @role(name).shown()
   if @label(name) == name { return "{name.shown}: {role}\n" }
   "{name.shown}: {role}, listed under {@label(name).shown}\n"

@@ -1,5 +1,6 @@
 #!/bin/sh
-# Runs the built program on a wide shelf and on a deep one, and with many staff saving at once.
+# Runs the built program on a wide shelf, a deep one and a long chain of names, and with many staff
+# saving at once.
 set -eu
 
 expect_count() {
@@ -28,6 +29,24 @@ awk 'BEGIN { for (n = 0; n < 20000; n++) printf "calls/w%d/c%d\ncalls/w%d/c%d\n"
   xargs mkdir -p
 "$PROGRAM" calls label case c0 > /dev/null
 timeout 30 "$PROGRAM" calls survey | grep '^  c.*inferred' | expect_count 20000 chain
+
+# Each of 50,000 names of one kind lies within the next, and the first 5,000 have folders.
+mkdir -p chain/other/n0 few/other/n0 few/n25000
+seq -f chain/n%g 0 4999 | xargs mkdir
+seq -f chain/n%g/advice 0 4999 | xargs touch
+touch chain/other/n0/advice few/other/n0/advice few/n25000/advice
+awk 'BEGIN {
+  printf "{\"names\": [{\"name\": \"other\", \"kind\": \"k\"}"
+  for (n = 0; n < 50000; n++)
+    printf ",{\"name\": \"n%d\", \"kind\": \"k\", \"within\": [\"n%d\"]}", n, n + 1
+  print "]}"
+}' | tee chain/.shelf-labels.json > few/.shelf-labels.json
+timeout 30 "$PROGRAM" chain find n50000 | expect_count 5001 'top of the chain'
+timeout 30 "$PROGRAM" chain find n99 | expect_count 101 'middle of the chain'
+timeout 30 "$PROGRAM" few survey | grep within | expect_count 50000 'chain survey'
+timeout 30 "$PROGRAM" few browse --for n7 | grep general | expect_count 1 'chain caller'
+timeout 30 "$PROGRAM" few scattered | grep branches | expect_count 25000 'chain overview'
+timeout 30 "$PROGRAM" few within n0 n50000 2>&1 | grep 'within itself' | expect_count 1 'long loop'
 
 # This path is longer than the 4,096 bytes that a system call takes.
 mkdir -p "deep/$(seq -s / 1000 1999)"

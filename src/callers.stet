@@ -1,6 +1,7 @@
 // Decides which documents apply to a caller. Each `--for` gives one label, such as a district.
 import ./catalog { Catalog, Folder }
 import ./names { Id, Kind }
+import ./nesting { chains_join }
 
 // The folder is under the caller's label, or is general. "The caller's labels" are that one and all
 // that it lies within.
@@ -54,22 +55,72 @@ pub spec fn is_wanted(shelf: Catalog, folder: Folder, chosen: [Id], callers: [Id
 }
 
 fn keep_for(shelf: Catalog, folders: [Folder], caller: Id) -> List<Folder> {
-  claim result == folders.filter(folder => applies(shelf, folder, caller))
+  claim every folder in result { folders.has(folder) and applies(shelf, folder, caller) }
+  claim every folder in folders {
+    if applies(shelf, folder, caller) { result.has(folder) }
+  }
+
+  claim if folders.all_distinct(folder => folder.path) {
+    result.all_distinct(folder => folder.path)
+  }
 
   own = shelf.nesting.around([caller])
-  own_kinds = kinds_of(shelf, own)
-  parts = shelf.nesting.inside(own.keys())
-  folders.filter(folder => {
-    over = shelf.labels_over(folder)
-    met_kinds = kinds_of(shelf, over.intersection(own))
-    over.has(caller) or over.difference(own).all(label => {
-      kind = shelf.kind_of(label) else return true
-      not parts.has(label) and (met_kinds.has(kind) or not own_kinds.has(kind))
+  labels = CallerLabels {
+    caller,
+    kinds: kinds_of(shelf, own),
+    parts: shelf.nesting.inside(own.keys()),
+    own,
+  }
+
+  prove labels.is_on(shelf)
+  folders.filter(folder => labels.admits(shelf, folder))
+}
+
+// What's worked out once for a caller: their labels, the kinds of those, and all that's in them.
+data CallerLabels { caller: Id, own: Set<Id>, kinds: Set<Kind>, parts: Set<Id> }
+
+spec fn CallerLabels.is_on(self, shelf: Catalog) -> Bool {
+  (every label: Id { @own.has(label) == shelf.nesting.is_in(@caller, label) })
+    and (every kind: Kind {
+      @kinds.has(kind) == any label in @own { shelf.kind_of(label) == kind }
     })
-  })
+    and every label: Id {
+      @parts.has(label) == any outer in @own { shelf.nesting.is_in(label, outer) }
+    }
+}
+
+fn CallerLabels.admits(self, shelf: Catalog, folder: Folder) -> Bool {
+  claim if @is_on(shelf) { result == applies(shelf, folder, @caller) }
+
+  over = shelf.labels_over(folder)
+  met_kinds = kinds_of(shelf, over.intersection(@own))
+  prove if @is_on(shelf) {
+    every label: Id {
+      is_another_part(shelf, label, @caller) == (@parts.has(label) and not @own.has(label))
+    }
+  }
+
+  prove if @is_on(shelf) {
+    every kind: Kind {
+      misses_kind(shelf, folder, kind, @caller) == (@kinds.has(kind) and not met_kinds.has(kind))
+    }
+  }
+
+  if over.has(@caller) { return true }
+  for label in over {
+    kind = shelf.kind_of(label) else continue
+    if @parts.has(label) and not @own.has(label) { return false }
+    if @kinds.has(kind) and not met_kinds.has(kind) { return false }
+  }
+
+  true
 }
 
 fn kinds_of(shelf: Catalog, labels: Set<Id>) -> Set<Kind> {
+  claim every kind: Kind {
+    result.has(kind) == any label in labels { shelf.kind_of(label) == kind }
+  }
+
   Set.of(labels.filter_map(label => shelf.kind_of(label)))
 }
 
@@ -106,5 +157,11 @@ pub proof fn no_other_province(
           and shelf.nesting.is_in(caller, province)
       }
     }
+  }
+
+  prove every name: Id {
+    if shelf.nesting.is_in(name, caller) { shelf.nesting.is_in(name, home) }
+  } by {
+    chains_join(shelf.nesting, name, caller, home)
   }
 }

@@ -185,6 +185,8 @@ fn read_roles(entries: [Entry]) -> Labels {
       seen.has(names.id(done.name)) and staff.roles.get(names.id(done.name)) == done.role()
     }
 
+    invariant every each, _ in staff.roles { seen.has(each) }
+
     name = staff.spell(entry.name)
     if not seen.add(name) { fail Damaged { reason: "{entry.name} is in it twice" } }
     if entry.ignored and entry.kind is not none {

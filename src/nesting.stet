@@ -1,5 +1,7 @@
 // Which labels lie within which. Only the direct links are kept, since a long chain implies far
 // more than it says.
+part proofs/nesting
+
 import graph
 import ./labels { Labels }
 import ./names { Id }
@@ -54,6 +56,10 @@ pub spec fn Nesting.follows(self, staff: Labels) -> Bool {
 }
 
 fn index(links: [(Id, Id)]) -> Map<Id, List<Id>> {
+  claim every from: Id {
+    every to: Id { linked(result, from).has(to) == links.has((from, to)) }
+  }
+
   var found = Map<Id, List<Id>>()
   for (from, to) in links { found.get_or_insert(from, []).push(to) }
   found
@@ -85,7 +91,20 @@ pub spec fn Nesting.is_under(self, path: [Id], label: Id) -> Bool {
 pub fn Nesting.around(self, labels: [Id]) -> Set<Id> {
   claim every label: Id { result.has(label) == @is_under(labels, label) }
 
-  graph.reachable(labels, label => linked(@outers, label))
+  found = graph.reachable(labels, label => linked(@outers, label))
+  prove every at in 0..found.size { @is_under(labels, found.keys()[at]) } by {
+    found_is_over(self, labels, found.keys(), at)
+  }
+
+  prove every name in labels {
+    every label: Id {
+      if @is_in(name, label) { found.has(label) }
+    }
+  } by {
+    climbs(self, found, name, label)
+  }
+
+  found
 }
 
 // Returns these labels and all that lie within them.
@@ -94,5 +113,29 @@ pub fn Nesting.inside(self, labels: [Id]) -> Set<Id> {
     result.has(label) == any outer in labels { @is_in(label, outer) }
   }
 
-  graph.reachable(labels, label => linked(@inners, label))
+  found = graph.reachable(labels, label => linked(@inners, label))
+  prove every at in 0..found.size {
+    any outer in labels { @is_in(found.keys()[at], outer) }
+  } by {
+    found_is_inside(self, labels, found.keys(), at)
+  }
+
+  prove every outer in labels {
+    every label: Id {
+      if @is_in(label, outer) { found.has(label) }
+    }
+  } by {
+    descends(self, found, label, outer)
+  }
+
+  found
+}
+
+// No label lies within itself, by a chain of any length.
+pub proof fn has_no_loop(nesting: Nesting, label: Id) {
+  claim every outer in nesting.directly_around(label) { not nesting.is_in(outer, label) }
+
+  prove every outer in nesting.directly_around(label) { not nesting.is_in(outer, label) } by {
+    ranks_fall(nesting, outer, label)
+  }
 }

@@ -108,6 +108,8 @@ fn apply(edit staff: Labels, change: Change, spellings: [Text]) {
       every done in spellings[..at] { stands_alone(staff, names.id(done)) }
     }
 
+    // This step keeps the proof of the links' invariant quick.
+    prove spellings[..at + 1] == spellings[..at] + [spelling]
     name = staff.spell(spelling)
     match change {
       :set_role(role) => staff.set_role(name, role)

@@ -67,22 +67,6 @@ proof fn clashes_part(shelf: Catalog, path: [Id], first: Id, second: Id) {
       and clash(shelf, first, second))
     == parts_over(shelf, path, first, second)
 
-  prove every way: Id {
-    if shelf.nesting.is_in(way, first) and shelf.nesting.is_in(first, second) {
-      shelf.nesting.is_in(way, second)
-    }
-  } by {
-    chains_join(shelf.nesting, way, first, second)
-  }
-
-  prove every way: Id {
-    if shelf.nesting.is_in(way, second) and shelf.nesting.is_in(second, first) {
-      shelf.nesting.is_in(way, first)
-    }
-  } by {
-    chains_join(shelf.nesting, way, second, first)
-  }
-
   prove every name in path {
     every fork: Id {
       if shelf.nesting.is_in(name, fork)

@@ -1401,3 +1401,15 @@ test "a caller's name needs a kind, but no folder" with scenarios {
       == "The whole shelf, for Vinh: 1 document\n\nDocuments\n  b  (general)\n"
   })
 }
+
+test "putting names within others changes no kind or guess" with scenarios {
+  with_hotline([], () => {
+    reasons = survey_rows().map(row => [row[0], row[1], row[3]])
+    _ = output("within 'Hà Nội' 'Hôn nhân' 'Cần Thơ'")
+    _ = output("within 2024 'Lao động'")
+    expect survey_rows()
+        .filter(row => not row[0].starts_with("Flagged"))
+        .map(row => [row[0], row[1], copy row[3].cut(';').0])
+      == reasons
+  })
+}

@@ -34,10 +34,57 @@ goes back to inference once it's no longer joined with a name that has its own. 
 mistaken join.
 
 One folder name is one label. So a folder called `Hà Nội - Huế` isn't flagged, or listed under
-either province, as `Hà Nội/Huế/` is.
+either province, as `Hà Nội/Huế/` is, until you `ignore` it and put it `within` each of them.
 
-It exits with 1 if a name or a kind isn't on the shelf, 2 for any other error, and 3 if it answered
-but part of the shelf couldn't be read.
+It exits with 1 if a name or a kind isn't on the shelf or a `--for` name has no kind, 2 for any
+other error, and 3 if it answered but part of the shelf couldn't be read.
+
+## Finding what applies to a caller
+
+A caller from Ba Đình needs the guidance for Ba Đình, for all Hà Nội and for the whole country. Say
+once what lies within what, and one search finds it all. On the shelf above:
+
+    for path in 'Đất đai/Ba Đình' 'Đất đai/Cầu Giấy' 'Toàn quốc/Đất đai'; do
+      mkdir -p "advice/$path" && touch "advice/$path/hướng dẫn.txt"
+    done
+
+    shelf advice label quận 'Ba Đình' 'Cầu Giấy'
+    shelf advice within 'Hà Nội' 'Ba Đình' 'Cầu Giấy'
+    shelf advice ignore 'Toàn quốc'
+    shelf advice browse 'Đất đai' --for 'Ba Đình'
+
+That prints these lines, and then what else to narrow by:
+
+    Đất đai, for Ba Đình: 5 documents
+
+    Documents
+      Hà Nội/Huế/Đất đai/hướng dẫn.txt  (general)  ! tỉnh: Hà Nội + Huế
+      Hà Nội/Đất đai/hướng dẫn.txt  (general)
+      Toàn quốc/Đất đai/hướng dẫn.txt  (general)
+      Đất đai/Ba Đình/hướng dẫn.txt
+      Đất đai/Ha Noi/2024/hướng dẫn.txt  (general)
+
+`--for` keeps the documents under that name, and marks the others that apply as general. It leaves
+out those for another district of Hà Nội, or for another province. Repeat it to add `--for 2023`.
+`find` takes it too. The name needs a kind, but no folder.
+
+**Read the survey before you rely on it.** `--for` only rules out what it can place:
+- A province that's "not placed" has no kind, so its guidance can pass as general. And if it's the
+  caller's own, every other province's can. `label` it. A name with no folder never gets a guess.
+- A district that's within nothing can pass as general for a caller from any province. A caller from
+  that district can be offered any province's guidance. Put it `within` its province.
+- `ignore` a folder like `Toàn quốc`. Otherwise it may be taken for a province, and left out.
+
+`within` also suits merged provinces, subtopics and folders like `Đất đai 2023`. A name may lie
+within several, and lies within whatever they do, but never within itself. A document is *under* its
+path's labels and all that they lie within, and narrowing, `--by`, flags and counts all go by that.
+An outer name needs no folder. `detach` takes a name out of all that it was put within.
+
+`find` follows a chain of 50,000 names in under a second. The other queries, and `--for`, follow the
+chain above each folder. With a folder for each of 5,000 names in one chain they take 2 to 5
+seconds, and `scattered` with no subject takes 15 seconds and 2 GB.
+
+An older build can't read a labels file that has a `within`, so upgrade everyone together.
 
 ## Sharing a shelf
 
@@ -96,16 +143,26 @@ Proved, each with where its proof stops:
   group may read and write the folder, the mode that's chosen lets it read and write the file.
   Outsiders get just the folder's read and write permissions for them. Setting the group and that
   mode is only tested.
+- **`within` and `detach` do just that.** `within` adds a link from each name, `detach` removes
+  those from each name and the names joined with it, and no other command changes a link. Neither
+  changes a label or a join. In the catalog, the links are just those, each holding for its names'
+  whole labels. That they survive saving, and that no guess changes, is only tested.
 - **The catalog is complete.** It has each folder that was found, once, with all its documents.
   A folder's labels are the names in its own path, after joins, and a name that you type becomes a
   label in the same way. Walking the tree, and which spellings are one name, are only tested.
-- **Narrowing is exact.** It keeps just the folders that have all the chosen labels, once each, in
-  either order of choosing. `find` lists all their documents, and nothing more.
-- **Two provinces are flagged, and grouped under both.** A folder has a flag exactly when two of its
-  labels differ and are of one kind. Grouping by a kind puts it once under each of its labels of
-  that kind, or under "none" if it has none. The flag's wording and the nesting are only tested.
-- **Counts and branches.** The survey counts each document once for each label on its path. A
-  subject's branch is the shortest start of a path that names the whole subject. Other counts, and
+- **Narrowing is exact.** It keeps just the folders that are under all the chosen labels, however
+  long the chain, once each, in either order of choosing. `find` lists all their documents, and
+  nothing more.
+- **A caller gets what applies.** `--for` keeps just the folders that its rule in NOTES.md does, and
+  so all those under the name. If the name is in a province, a folder that's kept and is under any
+  province is under one that the name is in. Here a province is a label of that kind, so this says
+  nothing of one that's unplaced. Printing `(general)` is only tested.
+- **Two provinces are flagged, and grouped under both.** A folder has a flag exactly when it's under
+  two labels of one kind, neither within the other. Grouping by a kind puts it once under each label
+  of that kind that it's under, or under "none" if there's none. The flag's wording and order, and
+  the levels of `--by`, are only tested.
+- **Counts and branches.** The survey counts each document once for each label that it's under. A
+  subject's branch is the shortest start of a path that's under the whole subject. Other counts, and
   the printing of all these lists, flags and counts, are only tested.
 - **Advice files are left alone.** The program lists folders and looks at names, and the only file
   that it reads or replaces is .shelf-labels.json. It sets no permissions by a file's name. That it
@@ -118,7 +175,10 @@ Proved, each with where its proof stops:
   program can't exit with 0 or 1. That the walk passes on every failure is only tested, as are the
   warning and the choice between 2 and 3.
 
-Checked at run time: it can read only the shelf and the labels file, and write only the labels file.
+Checked at run time:
+- It can read only the shelf and the labels file, and write only the labels file.
+- No label lies within itself. That's checked on every load and every save, and labels that pass the
+  check are proved to have no loop. That nothing else is refused as a loop is only tested.
 
 Only tested:
 - Inference, on examples and made-up shelves. So a path is only sure to be flagged if staff have
@@ -126,8 +186,8 @@ Only tested:
 - That composed and decomposed letters match and other accents don't, for every Vietnamese vowel.
 - Runs of staff commands, each saved and read back, against a model (src/staff_model.tests).
 - What `find`, `browse` and `scattered` print, and the survey's counts and flags, against a model
-  (src/shelf_model.tests). The shelves and staff commands are generated, with up to three levels of
-  `--by`. The model takes the inferred kinds from the survey.
+  (src/shelf_model.tests). The shelves and staff commands are generated, with nested names, callers
+  and up to three levels of `--by`. The model takes the inferred kinds from the survey.
 - That labels survive crashes and simultaneous edits.
 - The labels file's group and mode, on a simulated disk and a real one. No test uses a second real
   account, so the tests look at the permissions that a colleague would meet.

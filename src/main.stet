@@ -70,12 +70,12 @@ type Names = List<Spelling> where it.size > 0
 
 data Browse {
   by: List<Text>,       // nest the documents by this kind; repeat it for each level
-  callers: List<Text>,  // keep what's under this name, and what's general; may be repeated
+  callers: List<Text>,  // keep what's under this name, and what's general
 }
 
 data Find {
   null: Bool,           // print each path's exact bytes and then a NUL, for xargs -0
-  callers: List<Text>,  // keep what's under this name, and what's general; may be repeated
+  callers: List<Text>,  // keep what's under this name, and what's general
 }
 
 Options is cli.Cli { shelf as "SHELF", command as "COMMAND" }

@@ -75,13 +75,36 @@ fn apply(edit staff: Labels, change: Change, spellings: [Text]) {
     if change is :join | :split { staff.own_role(other) == (old staff).own_role(other) }
   }
 
-  // `within` adds a link from each name, `detach` drops those from their labels, and nothing else
-  // changes any.
-  claim every pair: (Id, Id) {
-    staff.within.has(pair) == is_linked_after(old staff, change, spellings, pair)
+  // `within` adds a link from each name, and no other.
+  claim if change is :put_within(outer) {
+    (every pair in (old staff).within { staff.within.has(pair) })
+      and every each in spellings { staff.within.has((names.id(each), names.id(outer))) }
   }
 
-  // Neither of those changes a role or a join.
+  claim if change is :put_within(outer) {
+    every pair in staff.within {
+      (old staff).within.has(pair)
+        or (pair.1 == names.id(outer) and any each in spellings { names.id(each) == pair.0 })
+    }
+  }
+
+  // `detach` drops the links from those names' labels, and no others.
+  claim if change is :detach {
+    every pair in staff.within {
+      (old staff).within.has(pair)
+        and every each in spellings { staff.label_of(names.id(each)) != staff.label_of(pair.0) }
+    }
+  }
+
+  claim if change is :detach {
+    every pair in (old staff).within {
+      staff.within.has(pair)
+        or any each in spellings { staff.label_of(names.id(each)) == staff.label_of(pair.0) }
+    }
+  }
+
+  // No other command changes a link, and neither of those changes a role or a join.
+  claim if change is :set_role(_) | :join | :split { identical(staff.within, old staff.within) }
   claim if change is :put_within(_) | :detach {
     succeeds
       and identical(staff.roles, old staff.roles)
@@ -90,8 +113,39 @@ fn apply(edit staff: Labels, change: Change, spellings: [Text]) {
   }
 
   for at, spelling in spellings {
-    invariant every pair: (Id, Id) {
-      staff.within.has(pair) == is_linked_after(old staff, change, spellings[..at], pair)
+    invariant if change is :put_within(outer) {
+      every pair in staff.within {
+        (old staff).within.has(pair)
+          or (pair.1 == names.id(outer)
+            and any done in spellings[..at] { names.id(done) == pair.0 })
+      }
+    }
+
+    invariant if change is :put_within(outer) {
+      (every pair in (old staff).within { staff.within.has(pair) })
+        and every done in spellings[..at] { staff.within.has((names.id(done), names.id(outer))) }
+    }
+
+    invariant if change is :detach {
+      every pair in staff.within {
+        (old staff).within.has(pair) and every done in spellings[..at] {
+          staff.label_of(names.id(done)) != staff.label_of(pair.0)
+        }
+      }
+    }
+
+    invariant if change is :detach {
+      every pair in (old staff).within {
+        staff.within.has(pair) or any done in spellings[..at] {
+          staff.label_of(names.id(done)) == staff.label_of(pair.0)
+        }
+      }
+    }
+
+    invariant if change is :put_within(_) | :detach { identical(staff.joins, old staff.joins) }
+
+    invariant if change is :set_role(_) | :join | :split {
+      identical(staff.within, old staff.within)
     }
 
     invariant if change is :set_role(role) {
@@ -108,8 +162,6 @@ fn apply(edit staff: Labels, change: Change, spellings: [Text]) {
       every done in spellings[..at] { stands_alone(staff, names.id(done)) }
     }
 
-    // This step keeps the proof of the links' invariant quick.
-    prove spellings[..at + 1] == spellings[..at] + [spelling]
     name = staff.spell(spelling)
     match change {
       :set_role(role) => staff.set_role(name, role)
@@ -125,16 +177,6 @@ fn apply(edit staff: Labels, change: Change, spellings: [Text]) {
 
 spec fn stands_alone(staff: Labels, name: Id) -> Bool {
   every joined, target in staff.joins { joined != name and target != name }
-}
-
-spec fn is_linked_after(before: Labels, change: Change, spellings: [Text], pair: (Id, Id)) -> Bool {
-  match change {
-    :put_within(outer) => before.within.has(pair)
-      or (pair.1 == names.id(outer) and any each in spellings { names.id(each) == pair.0 })
-    :detach => before.within.has(pair)
-      and every each in spellings { before.label_of(names.id(each)) != before.label_of(pair.0) }
-    :set_role(_) | :join | :split => before.within.has(pair)
-  }
 }
 
 fn describe(staff: Labels, change: Change, name: Id) -> Text {

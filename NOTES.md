@@ -1,5 +1,11 @@
 # Notes
 
+## Open questions
+- Rule 13 can't hold for two labels with the same letters, since rule 2 keeps them apart. For now,
+  `Hue` finds just the folder `Hue` if there is one, even beside `Huế`, and is refused if it could
+  be `Huế` or `Huệ`. Joining them settles both. Should the first case warn of the other label? The
+  ticket says that nothing extra is printed, so it doesn't.
+
 ## Rules that must always hold
 1. What staff said about a name stands, whatever the folders suggest.
 2. A name is one label whether its accents are composed or decomposed. Names with different accents
@@ -20,6 +26,9 @@
 11. No label ever lies within itself.
 12. `--for` keeps every document under NAME, and never offers a caller from one province guidance
     that's only under an unrelated province.
+13. In a search, a name typed without its accents gives the same answer as the name typed in full,
+    unless that would break rule 2.
+14. Searching never changes the saved labels.
 
 ## Other rules
 - A document is a regular file or a symbolic link. A link is listed where it's filed, marked in
@@ -36,7 +45,15 @@
   directly or not, alphabetically. A label is listed where it first comes up.
 - A subject is any set of labels, such as a topic, or a topic in one province.
 - `Hòa` and `Hoà` have the accent on different letters, so they stay apart until they're joined.
-- A kind's name is matched as a folder's is, and shown in lower case.
+- In a search, a name that's on the shelf means itself, as does a `--for` name that has a kind. So
+  `--for Hue` is refused if the folder `Hue` has no kind, even if `Huế` has one.
+- Any other name with no accent or `đ` stands for the names with its letters that could be typed
+  there. If those are several labels, the search exits with 1 and suggests them.
+- If `--for`'s NAME can only stand for a label with no kind, it's refused as the full name is.
+- Only accents and the bar of `đ` may be left off. Dashes, kinds of space and the Icelandic `Ð`
+  still count.
+- A kind's name is matched as a folder's is, and shown in lower case. So `--by tinh` means the kind
+  `tinh` if there is one, and is refused if it could be `tỉnh` or `tính`.
 - A label is shown as most of its folders spell it. Joined names are shown as the first one given
   to `join`.
 - A name has a label of its own once staff name it in `label` or `ignore`, or its entry in the

@@ -41,9 +41,7 @@ pub fn browse(shelf: Catalog, chosen: [Id], callers: [Id], order: [Kind]) -> Rep
 
 fn subject(shelf: Catalog, chosen: [Id], callers: [Id]) -> Text {
   if callers.is_empty() { return shelf.subject(chosen) }
-
-  // A caller's label that isn't on the shelf has its kind from staff, so they've spelled it.
-  spelled = callers.map(label => shelf.spellings.get(label) else shelf.staff.spelling_of(label))
+  spelled = callers.map(label => shelf.spelling_of(label))
   "{shelf.subject(chosen)}, for {spelled.join(" + ")}"
 }
 

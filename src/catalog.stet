@@ -114,6 +114,17 @@ pub fn Catalog.kinds(self) -> List<Kind> {
   Set.of(used).keys().sorted_by(kind => names.sort_key(kind.text))
 }
 
+// Tells whether any folder is under this name's label.
+pub fn Catalog.has_name(self, name: Id) -> Bool { @spellings.has(@staff.label_of(name)) }
+
+// Returns the labels on the shelf, and the names that staff have joined. Some may come twice.
+pub fn Catalog.known_names(self) -> List<Id> { @spellings.keys() + @staff.joins.keys() }
+
+// A known name that isn't a label on the shelf came from staff, so they've spelled it.
+pub fn Catalog.spelling_of(self, name: Id) -> Text {
+  @spellings.get(name) else @staff.spelling_of(name)
+}
+
 // Returns the labels in alphabetical order.
 pub fn Catalog.sorted(self, labels: [Id]) -> List<Id> {
   keyed = labels.map(label => (names.sort_key(@spellings[label]), label))

@@ -14,9 +14,11 @@ pub fn lookalikes(shelf: Catalog) -> List<List<Id>> {
   alike.values().filter(group => group.size > 1)
 }
 
-pub fn no_such_name(shelf: Catalog, spelling: Str) -> Text {
+// Suggests the labels that look alike, and any other names that the spelling may stand for.
+pub fn no_such_name(shelf: Catalog, spelling: Str, meant: [Id] = []) -> Text {
   wanted = skeleton(spelling)
-  alike = shelf.spellings.values().filter(other => skeleton(other) == wanted)
+  var alike = shelf.spellings.values().filter(other => skeleton(other) == wanted)
+  for name in meant { alike.push_unique(shelf.spelling_of(name)) }
   if alike.is_empty() { return "no folder is named {spelling}" }
   "no folder is named {spelling}. Did you mean {alike.sorted().join(" or ")}?"
 }

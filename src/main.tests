@@ -757,7 +757,7 @@ test "names that look alike are pointed out, but not merged" with scenarios {
   })
 }
 
-test "a name typed without its accents gets a suggestion" with scenarios {
+test "a name without accents that could be two labels gets a suggestion" with scenarios {
   with_shelf(["Huế/a", "Huệ/b"], () => {
     hint = "no folder is named Hue. Did you mean Huế or Huệ?\n"
     expect run_command("s browse Hue") == CommandResult { exit_code: 1, stderr: "shelf: {hint}" }
@@ -1013,8 +1013,8 @@ fn check_survey(shelf: Shelf) {
 
 fn check_queries(shelf: Shelf, words: [staff_model.Word], order: [staff_model.Kind]) {
   typed = staff_model.spelled(words, " ")
-  chosen = shelf.labels(words)
-  if not chosen.all(label => shelf.has(label)) {
+  chosen = words.filter_map(word => shelf.subject(word))
+  if chosen.size < words.size {
     for verb in ["find", "browse", "scattered"] {
       expect run_command("s {verb} {typed}").exit_code == 1
     }
@@ -1057,8 +1057,9 @@ fn check_callers(
   kind: staff_model.Kind,
 ) {
   typed = staff_model.spelled(words, " ") + " --for " + staff_model.spelled(caller_words, " --for ")
-  (chosen, callers) = (shelf.labels(words), shelf.labels(caller_words))
-  if chosen.any(label => not shelf.has(label)) or callers.any(label => shelf.kind(label) is none) {
+  chosen = words.filter_map(word => shelf.subject(word))
+  callers = shelf.labels(caller_words)
+  if chosen.size < words.size or callers.any(label => shelf.kind(label) is none) {
     for verb in ["find", "browse"] { expect run_command("s {verb} {typed}").exit_code == 1 }
     return
   }
@@ -1411,5 +1412,86 @@ test "putting names within others changes no kind or guess" with scenarios {
         .filter(row => not row[0].starts_with("Flagged"))
         .map(row => [row[0], row[1], copy row[3].cut(';').0])
       == reasons
+  })
+}
+
+fn with_regions(scene: fn()) {
+  paths: List<Str> = [
+    "Hà Nội/Đất đai/a.txt",
+    "Đất đai/Ba Đình/b.txt",
+    "Cần Thơ/Đất đai/c.txt",
+    "Lao động/Sài Gòn/d.txt",
+    "Hồ Chí Minh/Đất đai/e.txt",
+    "Đất đai/f.txt",
+  ]
+
+  entries: List<Str> = [
+    `{"name": "Ba Đình", "kind": "quận", "within": ["Hà Nội"]}`,
+    `{"name": "Cần Thơ", "kind": "tỉnh"}`,
+    `{"name": "Hà Nội", "kind": "tỉnh", "within": ["Miền Bắc"]}`,
+    `{"name": "Hồ Chí Minh", "kind": "tỉnh"}`,
+    `{"name": "Lao động", "kind": "chủ đề"}`,
+    `{"name": "Sài Gòn", "joined_to": "Hồ Chí Minh"}`,
+    `{"name": "Tây Hồ", "kind": "quận", "within": ["Hà Nội"]}`,
+    `{"name": "Đất đai", "kind": "chủ đề"}`,
+  ]
+
+  with_shelf(paths, () => {
+    write_file("s/.shelf-labels.json", "\{\"names\": [{entries.join(", ")}]}\n")
+    scene()
+  })
+}
+
+test "a search needs no accents, even for a joined name or an outer one" with scenarios {
+  with_regions(() => {
+    expect output("find 'dat dai' 'HA NOI'") == "s/Hà Nội/Đất đai/a.txt\ns/Đất đai/Ba Đình/b.txt\n"
+    expect output("browse 'sai gon'") == output("browse 'Sài Gòn'")
+    expect output("scattered ' mien bac '") == """
+      Miền Bắc: 2 documents in 2 branches
+        Hà Nội/           1  tỉnh
+        Đất đai/Ba Đình/  1  chủ đề > quận
+
+      """
+  })
+}
+
+test "a name with only some of its accents, or other spaces, finds nothing" with scenarios {
+  with_regions(() => {
+    (typed, full) =
+      each(("Hà Noi", "Hà Nội"), ("hanoi", "Hà Nội"), ("ha  noi", "Hà Nội"), ("đat đai", "Đất đai"))
+    expect run_command("s find '{typed}'") == CommandResult {
+      exit_code: 1,
+      stderr: "shelf: no folder is named {typed}. Did you mean {full}?\n",
+    }
+  })
+}
+
+test "a name is saved as it's typed, and doesn't hide an accented one" with scenarios {
+  with_regions(() => {
+    expect output("ignore 'Lao dong'") == "Lao dong: ignored\n"
+    expect output("browse {each("'Lao động'", "'lao dong'")} --by 'chủ đề'")
+      == "Lao động: 1 document\n\nLao động (1)\n  Lao động/Sài Gòn/d.txt\n"
+  })
+}
+
+test "a folder with no accents is still found apart from an accented one" with scenarios {
+  with_shelf(["Vinh/a", "Vĩnh/b"], () => {
+    expect output("find vinh") == "s/Vinh/a\n"
+    _ = output("join Vĩnh Vinh")
+    expect output("find vinh") == "s/Vinh/a\ns/Vĩnh/b\n"
+  })
+}
+
+test "a choice between labels names each one, and a join settles it" with scenarios {
+  with_shelf(["Hòa/a", "Hoà/b", "Vinh/c"], () => {
+    _ = output("join Vinh Hoà")
+    expect run_command("s find hoa") == CommandResult {
+      exit_code: 1,
+      stderr: "shelf: no folder is named hoa. Did you mean Hoà or Hòa?\n",
+    }
+
+    _ = output("split Hoà")
+    _ = output("join Hòa Hoà")
+    expect output("find hoa") == "s/Hoà/b\ns/Hòa/a\n"
   })
 }

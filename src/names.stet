@@ -11,6 +11,23 @@ pub Id is Equal
 // Ignores case, spaces at the ends and whether accents are composed, but not the accents.
 pub fn id(spelling: Str) -> Id { Id { text: unicode.name_key(spelling) } }
 
+// Returns the name as it's typed with the Vietnamese keyboard switched off.
+pub fn Id.unaccented(self) -> Id { id(drop_accents(@text)) }
+
+// `text_search.fold` would also merge dashes, quotes and kinds of space, which tell names apart.
+fn drop_accents(key: Str) -> Text {
+  var letters = ""
+  for char in unicode.nfd(key).chars {
+    match char {
+      '\u{300}'..='\u{36f}' => {}
+      'đ' => letters.push('d')
+      else => letters.push_char(char)
+    }
+  }
+
+  letters
+}
+
 // What staff may call a folder. That includes a blank name, since inference gives those kinds too.
 pub type Spelling = Text
   where not it.is_empty() and not it.has('/'), "can't be empty or have a slash"

@@ -31,3 +31,25 @@ test "any text is the same name composed and decomposed" (text: Text) {
 expect id(" HÀ NỘI ") == id("Hà Nội")
 expect id("Hòa Bình") != id("Hoà Bình")
 expect id("Ha Noi") != id("Hà Nội")
+
+test "each letter is typed without accents as its plain one" {
+  plain = "a".repeat(18)
+    + "e".repeat(12)
+    + "i".repeat(6)
+    + "o".repeat(18)
+    + "u".repeat(12)
+    + "y".repeat(6)
+    + "dd"
+  for at, letter in letters.char_list() {
+    for spelling in ["{letter}", unicode.upper(unicode.nfd("{letter}"))] {
+      expect id("H{spelling}").unaccented() == id("h{Char(plain[at])}")
+    }
+  }
+}
+
+test "a name without its accents has none left to drop" (text: Text) {
+  expect id(text).unaccented().unaccented() == id(text).unaccented()
+}
+
+expect id("Bà Rịa –\u{a0}Vũng  Tàu’").unaccented() == id("ba ria –\u{a0}vung  tau’")
+expect id("Ðà Nẵng").unaccented() == id("Ða Nang")

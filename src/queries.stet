@@ -5,6 +5,7 @@ import ./catalog { Catalog, Folder }
 import ./hints
 import ./labels_file
 import ./listing { Document }
+import ./lookup
 import ./names { Id, Kind }
 
 // A name that the user asked for and that isn't on the shelf, or a caller's that has no kind.
@@ -24,21 +25,15 @@ pub fn open(shelf: Path, edit problems: List<Text>) -> Catalog {
 }
 
 pub fn labels_named(shelf: Catalog, spellings: [Text]) -> List<Id> {
-  // A name that's typed becomes a label just as a folder's name does.
-  claim if succeeds {
-    result == spellings.map(each => shelf.staff.label_of(names.id(each)))
+  // A name that's typed in full becomes a label just as a folder's name does.
+  claim if every each in spellings { shelf.has_name(names.id(each)) } {
+    succeeds and result == spellings.map(each => shelf.staff.label_of(names.id(each)))
   }
 
-  claim succeeds
-    == every each in spellings { shelf.spellings.has(shelf.staff.label_of(names.id(each))) }
-
   spellings.map(spelling => {
-    label = shelf.staff.label_of(names.id(spelling))
-    if not shelf.spellings.has(label) {
-      fail NotFound { message: hints.no_such_name(shelf, spelling) }
-    }
-
-    label
+    meant = lookup.meanings(shelf, names.id(spelling))
+    lookup.only_label(shelf, meant)
+      else fail NotFound { message: hints.no_such_name(shelf, spelling, meant) }
   })
 }
 

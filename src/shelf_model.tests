@@ -26,6 +26,21 @@ fn Shelf.over(self, folder: [Word]) -> List<Name> {
 
 pub fn Shelf.has(self, label: Name) -> Bool { @folders.any(folder => @over(folder).has(label)) }
 
+// Returns the label that a word means as a search's subject, or none if it's refused.
+pub fn Shelf.subject(self, word: Word) -> Name? {
+  if @has(@staff.label(word.means)) { return @staff.label(word.means) }
+  only(@accented(word).filter(label => @has(label)))
+}
+
+// Returns the labels of the names that are typed as this word when they lose their accents.
+fn Shelf.accented(self, word: Word) -> List<Name> {
+  Name.all.filter(name => name.unaccented == word.spelling).map(name => @staff.label(name))
+}
+
+fn only(labels: [Name]) -> Name? {
+  if Set.of(labels).size == 1 { labels[0] } else { none }
+}
+
 pub fn Shelf.kinds(self) -> List<Kind> {
   Kind.all.filter(kind => Name.all.any(name => @staff.role(name) == :labelled(kind)))
 }

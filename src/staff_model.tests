@@ -1,12 +1,12 @@
 // A plain model of the staff commands, written from NOTES.md. It imports nothing from the program.
 
 // Names and kinds are in the order in which the program should sort them.
-pub table Name | shown: Str {
-  year         | "2023"
-  bare         | "Hue"
-  acute        | "Huế"
-  dotted       | "Huệ"
-  tax          | "Thuế"
+pub table Name | shown: Str | unaccented: Str {
+  year         | "2023"     | "2023"
+  bare         | "Hue"      | "Hue"
+  acute        | "Huế"      | "Hue"
+  dotted       | "Huệ"      | "Hue"
+  tax          | "Thuế"     | "Thue"
 }
 
 pub table Kind | shown: Str {

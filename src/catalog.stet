@@ -117,8 +117,11 @@ pub fn Catalog.kinds(self) -> List<Kind> {
 // Tells whether any folder is under this name's label.
 pub fn Catalog.has_name(self, name: Id) -> Bool { @spellings.has(@staff.label_of(name)) }
 
-// Returns the labels on the shelf, and the names that staff have joined. Some may come twice.
-pub fn Catalog.known_names(self) -> List<Id> { @spellings.keys() + @staff.joins.keys() }
+// Returns the labels on the shelf, and the names that staff have joined or given a role. Some may
+// come twice.
+pub fn Catalog.known_names(self) -> List<Id> {
+  @spellings.keys() + @staff.joins.keys() + @staff.roles.keys()
+}
 
 // A known name that isn't a label on the shelf came from staff, so they've spelled it.
 pub fn Catalog.spelling_of(self, name: Id) -> Text {

@@ -2,12 +2,24 @@
 import ./catalog { Catalog }
 import ./names { Id }
 
-// Returns the names that a typed one may stand for. One that's on the shelf is only ever itself,
-// since Hue and Huế are different labels until staff join them.
-pub fn meanings(shelf: Catalog, typed: Id) -> List<Id> {
-  if shelf.has_name(typed) { return [typed] }
-  if typed.unaccented() != typed { return [] }
-  shelf.known_names().filter(name => shelf.has_name(name) and name.unaccented() == typed)
+// What a name is typed as: something to narrow by, or the name after `--for`.
+pub type Purpose = subject | caller
+
+// Tells whether the name could be typed in full. A caller's needs no folder, but with no kind, all
+// that's filed elsewhere would be general.
+pub fn accepts(shelf: Catalog, purpose: Purpose, name: Id) -> Bool {
+  match purpose {
+    :subject => shelf.has_name(name)
+    :caller => shelf.kind_of(shelf.staff.label_of(name)) is not none
+  }
+}
+
+// Returns the names that a typed one may stand for. One that's on the shelf is never another, even
+// if it's refused, since Hue and Huế are different labels until staff join them.
+pub fn meanings(shelf: Catalog, purpose: Purpose, typed: Id) -> List<Id> {
+  if accepts(shelf, purpose, typed) { return [typed] }
+  if shelf.has_name(typed) or typed.unaccented() != typed { return [] }
+  shelf.known_names().filter(name => accepts(shelf, purpose, name) and name.unaccented() == typed)
 }
 
 // Returns the label that all these names have, or none if there'd be a choice to make.

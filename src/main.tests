@@ -1058,8 +1058,8 @@ fn check_callers(
 ) {
   typed = staff_model.spelled(words, " ") + " --for " + staff_model.spelled(caller_words, " --for ")
   chosen = words.filter_map(word => shelf.subject(word))
-  callers = shelf.labels(caller_words)
-  if chosen.size < words.size or callers.any(label => shelf.kind(label) is none) {
+  callers = caller_words.filter_map(word => shelf.caller(word))
+  if chosen.size < words.size or callers.size < caller_words.size {
     for verb in ["find", "browse"] { expect run_command("s {verb} {typed}").exit_code == 1 }
     return
   }
@@ -1390,11 +1390,11 @@ test "a caller's name needs a kind, but no folder" with scenarios {
   with_shelf(["Huế/a", "b"], () => {
     refusal = "shelf: --for needs a name with a kind, and"
     verb = each("find", "browse")
-    expect run_command("s {verb} --for Huế")
+    expect run_command("s {verb} --for {each("Huế", "Hue")}")
       == CommandResult { exit_code: 1, stderr: "{refusal} Huế has none\n" }
-    expect run_command("s {verb} --for Hue") == CommandResult {
+    expect run_command("s {verb} --for Huê") == CommandResult {
       exit_code: 1,
-      stderr: "{refusal} Hue has none: no folder is named Hue. Did you mean Huế?\n",
+      stderr: "{refusal} Huê has none: no folder is named Huê. Did you mean Huế?\n",
     }
 
     _ = output("label tỉnh Huế Vinh")
@@ -1493,5 +1493,51 @@ test "a choice between labels names each one, and a join settles it" with scenar
     _ = output("split Hoà")
     _ = output("join Hòa Hoà")
     expect output("find hoa") == "s/Hoà/b\ns/Hòa/a\n"
+  })
+}
+
+test "a caller's name needs no accents, even if it has no folder" with scenarios {
+  with_regions(() => {
+    expect output("find --for 'sai gon'") == output("find --for 'Sài Gòn'")
+    expect output("browse 'Đất đai' --for 'tay ho'") == """
+      Đất đai, for Tây Hồ: 2 documents
+
+      Documents
+        Hà Nội/Đất đai/a.txt  (general)
+        Đất đai/f.txt  (general)
+
+      Narrow by tỉnh
+        Hà Nội     1
+        (no tỉnh)  1
+
+      """
+
+    expect run_command("s find 'tay ho'")
+      == CommandResult { exit_code: 1, stderr: "shelf: no folder is named tay ho\n" }
+  })
+}
+
+test "a caller isn't taken to be from another province with the same letters" with scenarios {
+  with_shelf(["Vinh/a", "Vĩnh/b", "Huế/c", "d"], () => {
+    refusal = "shelf: --for needs a name with a kind, and"
+    _ = output("label tỉnh Vĩnh Huế Huệ Hue")
+    _ = output("ignore Vinh")
+    expect run_command("s find --for vinh")
+      == CommandResult { exit_code: 1, stderr: "{refusal} vinh has none\n" }
+    expect output("find --for hue") == "s/d\ns/Vinh/a\n"
+
+    _ = output("unlabel Hue")
+    expect run_command("s find --for hue") == CommandResult {
+      exit_code: 1,
+      stderr: "{refusal} hue has none: no folder is named hue. Did you mean Huế or Huệ?\n",
+    }
+  })
+}
+
+test "only the names that could be typed in full there are in the running" with scenarios {
+  with_shelf(["Huế/a", "b"], () => {
+    _ = output("ignore Huế Hue")
+    _ = output("label tỉnh Huệ")
+    expect output("browse hue --for hue").starts_with("Huế, for Huệ: 1 document\n")
   })
 }

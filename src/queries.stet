@@ -31,33 +31,42 @@ pub fn labels_named(shelf: Catalog, spellings: [Text]) -> List<Id> {
   }
 
   spellings.map(spelling => {
-    meant = lookup.meanings(shelf, names.id(spelling))
+    meant = lookup.meanings(shelf, :subject, names.id(spelling))
     lookup.only_label(shelf, meant)
       else fail NotFound { message: hints.no_such_name(shelf, spelling, meant) }
   })
 }
 
-// A caller's name needs no folder, but with no kind, all that's filed elsewhere would be general.
 pub fn callers_named(shelf: Catalog, spellings: [Text]) -> List<Id> {
-  claim if succeeds {
-    result == spellings.map(each => shelf.staff.label_of(names.id(each)))
+  claim if every each in spellings {
+    shelf.kind_of(shelf.staff.label_of(names.id(each))) is not none
+  } {
+    succeeds and result == spellings.map(each => shelf.staff.label_of(names.id(each)))
   }
 
-  claim succeeds == every each in spellings {
-    shelf.kind_of(shelf.staff.label_of(names.id(each))) is not none
+  claim if succeeds {
+    every label in result { shelf.kind_of(label) is not none }
   }
 
   spellings.map(spelling => {
-    label = shelf.staff.label_of(names.id(spelling))
-    if shelf.kind_of(label) is none {
-      var message = "--for needs a name with a kind, and {spelling} has none"
-      if not shelf.spellings.has(label) { message.add(": {hints.no_such_name(shelf, spelling)}") }
-      fail NotFound { message }
-    }
-
-    label
+    meant = lookup.meanings(shelf, :caller, names.id(spelling))
+    lookup.only_label(shelf, meant)
+      else fail NotFound { message: no_such_caller(shelf, spelling, meant) }
   })
 }
+
+// `meant` has the names with a kind that the spelling could be, which are none or too many.
+fn no_such_caller(shelf: Catalog, spelling: Str, meant: [Id]) -> Text {
+  if shelf.has_name(names.id(spelling)) { return needs_kind(spelling) }
+  on_shelf = lookup.meanings(shelf, :subject, names.id(spelling))
+  if meant.is_empty() and lookup.only_label(shelf, on_shelf) is not none {
+    return needs_kind(shelf.spelling_of(on_shelf[0]))
+  }
+
+  "{needs_kind(spelling)}: {hints.no_such_name(shelf, spelling, meant)}"
+}
+
+fn needs_kind(spelling: Str) -> Text { "--for needs a name with a kind, and {spelling} has none" }
 
 // A kind that's named twice counts once.
 pub fn kinds_named(shelf: Catalog, spellings: [Text]) -> List<Kind> {

@@ -15,9 +15,7 @@ pub data Shelf {
   guesses: Map<Name, Kind>,
 }
 
-pub fn Shelf.labels(self, words: [Word]) -> List<Name> {
-  words.map(word => @staff.label(word.means))
-}
+fn Shelf.labels(self, words: [Word]) -> List<Name> { words.map(word => @staff.label(word.means)) }
 
 // Returns the labels that the path is under: each of its own, and then what that lies within.
 fn Shelf.over(self, folder: [Word]) -> List<Name> {
@@ -30,6 +28,17 @@ pub fn Shelf.has(self, label: Name) -> Bool { @folders.any(folder => @over(folde
 pub fn Shelf.subject(self, word: Word) -> Name? {
   if @has(@staff.label(word.means)) { return @staff.label(word.means) }
   only(@accented(word).filter(label => @has(label)))
+}
+
+// Returns the same for a word after --for.
+pub fn Shelf.caller(self, word: Word) -> Name? {
+  own = @staff.label(word.means)
+  if @kind(own) is not none { return own }
+  if @has(own) {
+    none
+  } else {
+    only(@accented(word).filter(label => @kind(label) is not none))
+  }
 }
 
 // Returns the labels of the names that are typed as this word when they lose their accents.
@@ -45,7 +54,7 @@ pub fn Shelf.kinds(self) -> List<Kind> {
   Kind.all.filter(kind => Name.all.any(name => @staff.role(name) == :labelled(kind)))
 }
 
-pub fn Shelf.kind(self, label: Name) -> Kind? {
+fn Shelf.kind(self, label: Name) -> Kind? {
   match @staff.role(label) {
     :labelled(kind) => kind
     :ignored => none

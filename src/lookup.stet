@@ -1,6 +1,6 @@
-// Works out which label a name in a search means, since it may be typed without its accents.
+// Works out what a name or a kind in a search means, since it may be typed without its accents.
 import ./catalog { Catalog }
-import ./names { Id }
+import ./names { Id, Kind }
 
 // What a name is typed as: something to narrow by, or the name after `--for`.
 pub type Purpose = subject | caller
@@ -26,4 +26,12 @@ pub fn meanings(shelf: Catalog, purpose: Purpose, typed: Id) -> List<Id> {
 pub fn only_label(shelf: Catalog, meant: [Id]) -> Id? {
   label = shelf.staff.label_of(try meant.first())
   if meant.all(name => shelf.staff.label_of(name) == label) { label } else { none }
+}
+
+// Returns the kind that was typed, or else the only one with its letters.
+pub fn kind_meant(known: [Kind], typed: Kind) -> Kind? {
+  if known.has(typed) { return typed }
+  if typed.unaccented() != typed { return none }
+  meant = try known.first_where(kind => kind.unaccented() == typed)
+  if known.any(kind => kind != meant and kind.unaccented() == typed) { none } else { meant }
 }

@@ -701,9 +701,9 @@ test "the shelf can be nested in any order, with a flagged path under both names
 
       """
 
-    expect run_command("s browse --by tinh") == CommandResult {
+    expect run_command("s browse --by tình") == CommandResult {
       exit_code: 1,
-      stderr: "shelf: no kind is named tinh. The kinds are chủ đề, năm, tỉnh\n",
+      stderr: "shelf: no kind is named tình. The kinds are chủ đề, năm, tỉnh\n",
     }
   })
 }
@@ -1067,7 +1067,9 @@ fn check_callers(
   expect unpadded("find {typed}") == shelf.under(chosen, callers).map(each => "s/{each.path()}")
   expect unpadded("browse {typed}") == shelf.browse(chosen, callers, [])
   if shelf.kinds().has(kind) {
-    expect unpadded("browse {typed} --by {kind.shown}") == shelf.browse(chosen, callers, [kind])
+    for by in [kind.shown, kind.unaccented] {
+      expect unpadded("browse {typed} --by {by}") == shelf.browse(chosen, callers, [kind])
+    }
   }
 }
 
@@ -1539,5 +1541,36 @@ test "only the names that could be typed in full there are in the running" with 
     _ = output("ignore Huế Hue")
     _ = output("label tỉnh Huệ")
     expect output("browse hue --for hue").starts_with("Huế, for Huệ: 1 document\n")
+  })
+}
+
+test "a kind needs no accents, and counts once however it's typed" with scenarios {
+  with_regions(() => {
+    expect output("browse 'sai gon' --by 'chu de' {each("", "--by 'chủ đề'", "--by ' CHU DE'")}")
+      == """
+        Hồ Chí Minh: 2 documents
+
+        Đất đai (1)
+          Hồ Chí Minh/Đất đai/e.txt
+        Lao động (1)
+          Lao động/Sài Gòn/d.txt
+
+        """
+
+    expect run_command("s browse --by {each("'chu đe'", "chude")}").exit_code == 1
+  })
+}
+
+test "kinds with the same letters stay apart" with scenarios {
+  with_shelf(["a/x", "b/y", "c/z"], () => {
+    _ = output("label tỉnh a")
+    _ = output("label tính b")
+    expect run_command("s browse --by tinh") == CommandResult {
+      exit_code: 1,
+      stderr: "shelf: no kind is named tinh. The kinds are tính, tỉnh\n",
+    }
+
+    expect output("label tinh c") == "c: labelled tinh\n"
+    expect output("browse c --by tinh") == "c: 1 document\n\nc (1)\n  c/z\n"
   })
 }

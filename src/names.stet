@@ -45,6 +45,8 @@ pub Kind is Equal
 
 pub fn kind(spelling: Str) -> Kind { Kind { text: unicode.name_key(spelling) } }
 
+pub fn Kind.unaccented(self) -> Kind { kind(drop_accents(@text)) }
+
 // What staff may call a kind.
 pub type KindSpelling = Text
   where not unicode.trim(it).is_empty() and not it.has('/'), "can't be blank or have a slash"

@@ -71,17 +71,17 @@ fn needs_kind(spelling: Str) -> Text { "--for needs a name with a kind, and {spe
 // A kind that's named twice counts once.
 pub fn kinds_named(shelf: Catalog, spellings: [Text]) -> List<Kind> {
   known = shelf.kinds()
-  kinds = spellings.map(spelling => names.kind(spelling))
-  if kinds.first_where(kind => not known.has(kind)) is some(unknown) {
-    var message = "no kind is named {unknown.text}"
-    if not known.is_empty() {
-      message.add(". The kinds are {known.map(kind => kind.text).join(", ")}")
-    }
-
-    fail NotFound { message }
-  }
+  kinds = spellings.map(spelling => {
+    typed = names.kind(spelling)
+    lookup.kind_meant(known, typed) else fail NotFound { message: no_such_kind(known, typed) }
+  })
 
   Set.of(kinds).keys()
+}
+
+fn no_such_kind(known: [Kind], typed: Kind) -> Text {
+  if known.is_empty() { return "no kind is named {typed.text}" }
+  "no kind is named {typed.text}. The kinds are {known.map(kind => kind.text).join(", ")}"
 }
 
 // Returns the paths of the documents that are under all the chosen labels and apply to the callers,

@@ -9,10 +9,10 @@ pub table Name | shown: Str | unaccented: Str {
   tax          | "Thuế"     | "Thue"
 }
 
-pub table Kind | shown: Str {
-  year         | "năm"
-  province     | "tỉnh"
-  topic        | "topic"
+pub table Kind | shown: Str | unaccented: Str {
+  year         | "năm"      | "nam"
+  province     | "tỉnh"     | "tinh"
+  topic        | "topic"    | "topic"
 }
 
 // The model knows which spellings are one name from this table.

@@ -19,7 +19,7 @@ pub fn accepts(shelf: Catalog, purpose: Purpose, name: Id) -> Bool {
 pub fn meanings(shelf: Catalog, purpose: Purpose, typed: Id) -> List<Id> {
   if accepts(shelf, purpose, typed) { return [typed] }
   if shelf.has_name(typed) or typed.unaccented() != typed { return [] }
-  shelf.known_names().filter(name => accepts(shelf, purpose, name) and name.unaccented() == typed)
+  shelf.names_like(typed).filter(name => accepts(shelf, purpose, name))
 }
 
 // Returns the label that all these names have, or none if there'd be a choice to make.

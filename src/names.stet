@@ -14,6 +14,20 @@ pub fn id(spelling: Str) -> Id { Id { text: unicode.name_key(spelling) } }
 // Returns the name as it's typed with the Vietnamese keyboard switched off.
 pub fn Id.unaccented(self) -> Id { id(drop_accents(@text)) }
 
+// Tells whether `bare` is this name without its accents.
+pub fn Id.is_typed_as(self, bare: Id) -> Bool {
+  // A search asks this of every name, and most have a letter or a digit that rules them out.
+  var rest = bare.text.bytes
+  for byte in @text.bytes {
+    if byte.is_letter() or byte.is_digit() {
+      at = rest.find(byte) else return false
+      rest = rest[at + 1..]
+    }
+  }
+
+  @unaccented() == bare
+}
+
 // `text_search.fold` would also merge dashes, quotes and kinds of space, which tell names apart.
 fn drop_accents(key: Str) -> Text {
   var letters = ""

@@ -51,5 +51,12 @@ test "a name without its accents has none left to drop" (text: Text) {
   expect id(text).unaccented().unaccented() == id(text).unaccented()
 }
 
+test "the quick check on a name's letters changes no answer" (text: Text, other: Text) {
+  for name in [id(text), id("Đ{text}ế {other}1")] {
+    expect name.is_typed_as(name.unaccented())
+    expect name.is_typed_as(id(other)) == (name.unaccented() == id(other))
+  }
+}
+
 expect id("Bà Rịa –\u{a0}Vũng  Tàu’").unaccented() == id("ba ria –\u{a0}vung  tau’")
 expect id("Ðà Nẵng").unaccented() == id("Ða Nang")

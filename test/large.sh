@@ -30,6 +30,12 @@ awk 'BEGIN { for (n = 0; n < 20000; n++) printf "calls/w%d/c%d\ncalls/w%d/c%d\n"
 "$PROGRAM" calls label case c0 > /dev/null
 timeout 30 "$PROGRAM" calls survey | grep '^  c.*inferred' | expect_count 20000 chain
 
+# Each name that's typed without accents is looked for among 20,000 that have them.
+seq -f 'files/Vụ%g' 20000 | xargs mkdir -p
+touch files/Vụ7/advice
+timeout 30 "$PROGRAM" files find vu7 | expect_count 1 unaccented
+timeout 30 "$PROGRAM" files browse $(seq -f vu%g 200) | grep 'Vụ200: 0' | expect_count 1 'many names'
+
 # Each of 50,000 names of one kind lies within the next, and the first 5,000 have folders.
 mkdir -p chain/other/n0 few/other/n0 few/n25000
 seq -f chain/n%g 0 4999 | xargs mkdir

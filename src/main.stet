@@ -110,6 +110,14 @@ fn print_paths(paths: [Text], options: Find) {
 }
 
 fn run(top: Path, top_name: Str, command: Command, edit problems: List<Text>) {
+  // Searching never changes the saved labels. Of the calls allowed above, only these write.
+  claim if command is :survey | :browse(_, _) | :find(_, _) | :scattered(_) {
+    io.update never called
+      and file_changes.with_uncommitted_file_in never called
+      and file_changes.PendingFile.commit never called
+      and Disk.write_at never called
+  }
+
   match command {
     :survey => print(survey.survey(queries.open(top, edit problems)))
     :browse(spellings, options) => {

@@ -1574,3 +1574,20 @@ test "kinds with the same letters stay apart" with scenarios {
     expect output("browse c --by tinh") == "c: 1 document\n\nc (1)\n  c/z\n"
   })
 }
+
+test "every search answers as it does in full, and saves nothing" with scenarios {
+  with_regions(() => {
+    saved = read_file("s/.shelf-labels.json")
+    search = each("find", "browse", "browse --by quan", "scattered", "find --for", "browse --for")
+    for (bare, full) in [
+      ("dat dai", "Đất đai"),
+      ("BA DINH", "Ba Đình"),
+      ("sai gon", "Sài Gòn"),
+      ("mien bac", "Miền Bắc"),
+    ] {
+      expect run_command("s {search} '{bare}'") == run_command("s {search} '{full}'")
+    }
+
+    expect read_file("s/.shelf-labels.json") == saved
+  })
+}

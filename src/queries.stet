@@ -5,7 +5,7 @@ import ./catalog { Catalog, Folder }
 import ./hints
 import ./labels_file
 import ./listing { Document }
-import ./lookup
+import ./lookup { label_meant }
 import ./names { Id, Kind }
 
 // A name that the user asked for and that isn't on the shelf, or a caller's that has no kind.
@@ -30,10 +30,18 @@ pub fn labels_named(shelf: Catalog, spellings: [Text]) -> List<Id> {
     succeeds and result == spellings.map(each => shelf.staff.label_of(names.id(each)))
   }
 
+  claim succeeds
+    == every each in spellings { label_meant(shelf, :subject, names.id(each)) is not none }
+  claim if succeeds {
+    result.size == spellings.size
+      and every at, each in spellings { label_meant(shelf, :subject, names.id(each)) == result[at] }
+  }
+
   spellings.map(spelling => {
-    meant = lookup.meanings(shelf, :subject, names.id(spelling))
-    lookup.only_label(shelf, meant)
-      else fail NotFound { message: hints.no_such_name(shelf, spelling, meant) }
+    label_meant(shelf, :subject, names.id(spelling)) else {
+      meant = lookup.meanings(shelf, :subject, names.id(spelling))
+      fail NotFound { message: hints.no_such_name(shelf, spelling, meant) }
+    }
   })
 }
 
@@ -44,26 +52,32 @@ pub fn callers_named(shelf: Catalog, spellings: [Text]) -> List<Id> {
     succeeds and result == spellings.map(each => shelf.staff.label_of(names.id(each)))
   }
 
+  claim succeeds
+    == every each in spellings { label_meant(shelf, :caller, names.id(each)) is not none }
+  claim if succeeds {
+    result.size == spellings.size
+      and every at, each in spellings { label_meant(shelf, :caller, names.id(each)) == result[at] }
+  }
+
   claim if succeeds {
     every label in result { shelf.kind_of(label) is not none }
   }
 
   spellings.map(spelling => {
-    meant = lookup.meanings(shelf, :caller, names.id(spelling))
-    lookup.only_label(shelf, meant)
-      else fail NotFound { message: no_such_caller(shelf, spelling, meant) }
+    label_meant(shelf, :caller, names.id(spelling))
+      else fail NotFound { message: no_such_caller(shelf, spelling) }
   })
 }
 
-// `meant` has the names with a kind that the spelling could be, which are none or too many.
-fn no_such_caller(shelf: Catalog, spelling: Str, meant: [Id]) -> Text {
-  if shelf.has_name(names.id(spelling)) { return needs_kind(spelling) }
-  on_shelf = lookup.meanings(shelf, :subject, names.id(spelling))
-  if meant.is_empty() and lookup.only_label(shelf, on_shelf) is not none {
-    return needs_kind(shelf.spelling_of(on_shelf[0]))
+fn no_such_caller(shelf: Catalog, spelling: Str) -> Text {
+  typed = names.id(spelling)
+  if shelf.has_name(typed) { return needs_kind(spelling) }
+  rivals = lookup.meanings(shelf, :caller, typed)
+  if rivals.is_empty() and label_meant(shelf, :subject, typed) is not none {
+    return needs_kind(shelf.spelling_of(lookup.meanings(shelf, :subject, typed)[0]))
   }
 
-  "{needs_kind(spelling)}: {hints.no_such_name(shelf, spelling, meant)}"
+  "{needs_kind(spelling)}: {hints.no_such_name(shelf, spelling, rivals)}"
 }
 
 fn needs_kind(spelling: Str) -> Text { "--for needs a name with a kind, and {spelling} has none" }

@@ -36,8 +36,24 @@ mistaken join.
 One folder name is one label. So a folder called `Hà Nội - Huế` isn't flagged, or listed under
 either province, as `Hà Nội/Huế/` is, until you `ignore` it and put it `within` each of them.
 
-It exits with 1 if a name or a kind isn't on the shelf or a `--for` name has no kind, 2 for any
-other error, and 3 if it answered but part of the shelf couldn't be read.
+It exits with 1 if a name or a kind isn't on the shelf or could be several, or a `--for` name has no
+kind. It exits with 2 for any other error, and 3 if it answered but part of the shelf couldn't be
+read.
+
+## Searching without accents
+
+With the Vietnamese keyboard off, leave out all of a name's accents, and type `d` for `đ`:
+
+    shelf advice browse 'dat dai' --for hue --by nam
+
+That prints just what `browse 'Đất đai' --for Huế --by năm` does. It works in `find`, `browse` and
+`scattered`. Commands that save labels take names just as they're typed. Half-accented `Hà Noi`
+finds nothing, and nor does `hanoi`.
+
+Names with different accents still stay apart until you `join` them. If `hue` could be `Huế` or
+`Huệ`, you're asked which you meant. **If a folder is called `Hue`, then `hue` finds only that
+one**, and not `Huế`. The survey lists such pairs. Likewise, once you've given `Hue` a kind,
+`--for hue` means `Hue`, even if it has no folder. If that was a slip, `unlabel` it.
 
 ## Finding what applies to a caller
 
@@ -148,8 +164,17 @@ Proved, each with where its proof stops:
   changes a label or a join. In the catalog, the links are just those, each holding for its names'
   whole labels. That they survive saving, and that no guess changes, is only tested.
 - **The catalog is complete.** It has each folder that was found, once, with all its documents.
-  A folder's labels are the names in its own path, after joins, and a name that you type becomes a
-  label in the same way. Walking the tree, and which spellings are one name, are only tested.
+  A folder's labels are the names in its own path, after joins, and a name that you type in full
+  becomes a label in the same way. Walking the tree, and which spellings are one name, are only
+  tested.
+- **A name without its accents picks the same label.** In a search or after `--for`, it picks the
+  label that the full name does, unless another label is called just that, or could be typed there
+  with the same letters. A name that's on the shelf never picks another label, and one that could be
+  several is refused. Dropping the accents and comparing the letters are only tested, as is that the
+  printed answers are the same. Looking up one kind is proved to follow the same rule, but passing
+  it on to `--by` is only tested.
+- **Searching saves nothing.** `survey`, `find`, `browse` and `scattered` never create or write the
+  labels file.
 - **Narrowing is exact.** It keeps just the folders that are under all the chosen labels, however
   long the chain, once each, in either order of choosing. `find` lists all their documents, and
   nothing more.

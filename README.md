@@ -53,7 +53,8 @@ finds nothing, and nor does `hanoi`.
 Names with different accents still stay apart until you `join` them. If `hue` could be `Huế` or
 `Huệ`, you're asked which you meant. **If a folder is called `Hue`, then `hue` finds only that
 one**, and not `Huế`. The survey lists such pairs. Likewise, once you've given `Hue` a kind,
-`--for hue` means `Hue`, even if it has no folder. If that was a slip, `unlabel` it.
+`--for hue` means `Hue`, even if it has no folder. If that was a slip, `unlabel` it. After `--for`,
+only names with a kind count, so `--for hue` means `Huế` if `Huệ` has none.
 
 ## Finding what applies to a caller
 

@@ -140,66 +140,71 @@ side and both hold topics may be left unplaced or mixed up. Read the survey, and
 
 ## What's proved, and what's tested
 
-Proved, each with where its proof stops:
-- **Staff's word stands.** The catalog gives a name the kind that staff gave it, or none if they
-  ignored it, whatever was inferred. Joined names are never left to inference while one of them has
-  a staff label, but if their labels differ, that of the name they're listed under counts. `label`,
-  `ignore` and `unlabel` apply to every name that's given, and leave other labels alone. `join`
-  lists all its names under the first one's label, and never overrides a staff label, and each of
-  its steps merges just two labels. `split` frees each name. These proofs are about one command, in
-  memory.
-- **A split undoes a join.** Neither command gives a name a label of its own, or takes one away.
-  A name only borrows a label while it's joined with one that has its own, and names that stay
-  joined after a split keep their label if one of them does. Joining two lone names and splitting
-  either leaves every name's label as it was. That this survives saving, and that the printed
-  answers are then the same, is only tested.
-- **Loading drops no name's own label.** Each entry of the labels file keeps its own label, and a
-  chain, a cycle or a join to a missing entry can't override one. Parsing the JSON and collecting
-  its joins and its borrowers are only tested, as is that a sound file is accepted.
+The proofs start from the folders that were found and the labels that were loaded, and end before
+anything is printed or saved, unless a rule says otherwise. So these are only tested: finding the
+folders, deciding which spellings are one name, handing your arguments to the proved steps, printing
+their answers, and saving labels so that they read back the same.
+
+Proved about staff's commands:
+- **Staff's word stands.** A name has the kind that staff gave it, or none if they ignored it,
+  whatever was inferred. Joined names are never left to inference while one has a staff label. If
+  their labels differ, that of the name they're listed under counts.
+- **Each command does just its job.** `label`, `ignore` and `unlabel` apply to every name that's
+  given, and leave other labels alone. `join` lists all its names under the first one's label, and
+  never overrides a staff label. `split` frees each name.
+- **A split undoes a join.** Joining two lone names and splitting either leaves every name's label
+  as it was. Neither command gives a name a label of its own, or takes one away. A name only borrows
+  a label while it's joined with one that has its own. Names that stay joined after a split keep
+  their label, if one of them has its own.
+- **`within` and `detach` change only what lies within what.** `within` puts each name in the outer
+  one, `detach` takes each out of everything, and no other command does either. Both hold for the
+  names that are joined with those given. That they change no guess is only tested.
+- **Loading drops no name's own label.** Joins that were edited by hand into a chain or a cycle, or
+  that lead to a missing entry, can't override one. Reading each entry from the JSON is only tested,
+  as is that a sound file is accepted.
 - **A new labels file's mode lets colleagues in.** If the file has the folder's group, and that
   group may read and write the folder, the mode that's chosen lets it read and write the file.
-  Outsiders get just the folder's read and write permissions for them. Setting the group and that
-  mode is only tested.
-- **`within` and `detach` do just that.** `within` adds a link from each name, `detach` removes
-  those from each name and the names joined with it, and no other command changes a link. Neither
-  changes a label or a join. In the catalog, the links are just those, each holding for its names'
-  whole labels. That they survive saving, and that no guess changes, is only tested.
-- **The catalog is complete.** It has each folder that was found, once, with all its documents.
-  A folder's labels are the names in its own path, after joins, and a name that you type in full
-  becomes a label in the same way. Walking the tree, and which spellings are one name, are only
-  tested.
-- **A name without its accents picks the same label.** In a search or after `--for`, it picks the
-  label that the full name does, unless another label is called just that, or could be typed there
-  with the same letters. A name that's on the shelf never picks another label, and one that could be
-  several is refused. Dropping the accents and comparing the letters are only tested, as is that the
-  printed answers are the same. Looking up one kind is proved to follow the same rule, but passing
-  it on to `--by` is only tested.
-- **Searching saves nothing.** `survey`, `find`, `browse` and `scattered` never create or write the
-  labels file.
-- **Narrowing is exact.** It keeps just the folders that are under all the chosen labels, however
-  long the chain, once each, in either order of choosing. `find` lists all their documents, and
-  nothing more.
-- **A caller gets what applies.** `--for` keeps just the folders that its rule in NOTES.md does, and
-  so all those under the name. If the name is in a province, a folder that's kept and is under any
-  province is under one that the name is in. Here a province is a label of that kind, so this says
-  nothing of one that's unplaced. Printing `(general)` is only tested.
+  Outsiders get the read and write permissions that the folder gives them. Setting the group and
+  that mode is only tested.
+
+Proved about searches:
+- **Nothing that was found is dropped.** The catalog has each folder that was found, once, with all
+  its documents. A folder's labels are the names in its path, after joins. Hidden names and what's
+  behind a link are never looked for.
+- **A folder that's known to be unreadable isn't passed over.** Once the listing reports one, the
+  program can't exit with 0 or 1. The warning and the choice between 2 and 3 are only tested. That
+  every missed folder is reported isn't proved, and **one that's renamed during a search can be left
+  out with no warning** (see REVIEWS.md).
+- **A name without its accents picks the same label as the full name,** in a search or after
+  `--for`, unless another label has the same letters. If that one is spelled just as you typed, it's
+  the one that's meant, even if it's only an outer name with no folder. Otherwise, a name that could
+  be several labels is refused. The kind after `--by` follows the same rule. Dropping the accents
+  and comparing the letters are only tested.
+- **Narrowing is exact.** It keeps just the folders that are under all the chosen labels, once each,
+  in either order of choosing, however long the chain of `within`. `find` lists all their documents,
+  and nothing more.
+- **A caller gets what applies.** `--for` keeps all the folders under the name, and just those
+  others that NOTES.md calls general. If the name is in a province, it keeps no folder that's only
+  under other provinces. That holds for names that have the kind of a province, so it says nothing
+  of one that's unplaced or wrongly guessed.
 - **Two provinces are flagged, and grouped under both.** A folder has a flag exactly when it's under
   two labels of one kind, neither within the other. Grouping by a kind puts it once under each label
-  of that kind that it's under, or under "none" if there's none. The flag's wording and order, and
-  the levels of `--by`, are only tested.
+  of that kind that it's under, or under "none". The flag's wording and the nesting of `--by`'s
+  levels are only tested.
 - **Counts and branches.** The survey counts each document once for each label that it's under. A
-  subject's branch is the shortest start of a path that's under the whole subject. Other counts, and
-  the printing of all these lists, flags and counts, are only tested.
+  subject's branch is the shortest start of a path that's under the whole subject. Other counts are
+  only tested.
+
+Proved about the whole program, trusting Stet's file library:
+- **Searching saves nothing.** `survey`, `find`, `browse` and `scattered` never create or write the
+  labels file.
 - **Advice files are left alone.** The program lists folders and looks at names, and the only file
-  that it reads or replaces is .shelf-labels.json. It sets no permissions by a file's name. That it
-  creates only that file, and sets only that one's permissions, is tested, and checked at run time.
-  This trusts Stet's file library. The proof doesn't cover where that name leads. A symbolic link
-  that ends on the shelf is refused at run time, just before each use. A hard link, a link to an
-  outside file and a link that's swapped in after that check are followed, and the file that they
-  lead to counts as labels.
-- **A partial answer isn't a success.** Once the listing meets something that it can't read, the
-  program can't exit with 0 or 1. That the walk passes on every failure is only tested, as are the
-  warning and the choice between 2 and 3.
+  that it reads or replaces is the labels file. It sets permissions only on a file that it has open.
+  That it creates no other file, and sets no other's permissions, is tested, and checked at run
+  time. The proof doesn't cover where the name .shelf-labels.json leads. A symbolic link that ends
+  on the shelf is refused at run time, just before each use. A hard link, a link to an outside file
+  and a link that's swapped in after that check are followed, and the file they lead to counts as
+  labels.
 
 Checked at run time:
 - It can read only the shelf and the labels file, and write only the labels file.

@@ -79,3 +79,92 @@ no warning, except where it says otherwise.
    `find 'Đất đai'` leaves out what's in it, and `find 'Hà Nội'` exits with 1.
 7. **A zero-width space at the end of `Hà Nội` makes another label** that looks the same, and the
    survey doesn't list the two as spelled alike.
+
+## 2027-01-08, second review, of 7bd7289
+
+Tried on the built program, where the first review didn't look: shelves shared by access lists
+(ACLs); disks without permissions, hard links or newer system calls; slow saves, and searches during
+60 first saves; odd paths to the shelf; a full or closed output; a shelf inside another; 40,000 odd
+Unicode names, saved and read back; commands with 50,000 names; inference on 384 random shelves in
+mixed orders, and on about 100 with a backup or a dragged folder inside; and names that lie within
+several others. Three more bugs turned up. No second account or special disk was at hand, so the
+permissions were read off the file, and `strace` supplied the refusals where that's shown.
+
+### Bug 4. On a shelf that's shared by an access list, the first save locks colleagues out
+
+The ACLs were set through their extended attributes, and are given here in `setfacl`'s form. The top
+folder has mode 770, and staff reach it through an entry for their group, which new files inherit.
+The saver isn't in the folder's own group, which is what the refused `fchown` stands for:
+
+    mkdir -p s/Huế; chgrp office s; chmod 770 s
+    setfacl -m g:staff:rwx,d:g:staff:rwx s
+    strace -f -o /dev/null -e inject=fchown:error=EPERM shelf s label tỉnh Huế
+
+**Right:** staff can read and write the labels file, as they can any other file that's made there.
+Every command reads it, so without that they can't even search.
+
+**Got:** exit 0, no warning, and mode 600. The entry for staff is there, but with `mask::---`, so it
+grants nothing. A plain file that was made beside it had `mask::rw-`.
+
+It also goes wrong with no refusal, when the list isn't inherited. Here the group may only read the
+shelf, and Lan may write to it:
+
+    mkdir -p s/Huế; chgrp readers s; chmod 750 s
+    setfacl -m u:lan:rwx s
+    shelf s label tỉnh Huế
+
+**Right:** `readers` can only read the file, since the README says that it gets the group's read and
+write permissions on the folder. Lan can use it.
+
+**Got:** exit 0, no warning, and mode 660 for `readers`, with no list. So those who may only read
+the shelf can overwrite everyone's labels, and Lan, who isn't one of them, can't read them.
+
+### Bug 5. A chain of 5,000 names takes over a minute once its folders are nested
+
+    seq -f s/n%g 0 4999 | xargs mkdir -p; seq -f s/n%g/a 0 4999 | xargs touch
+    seq 0 4999 | awk 'BEGIN { printf "{\"names\": [" } END { print "]}" }
+      { printf "%s{\"name\": \"n%d\", \"kind\": \"k\", \"within\": [\"n%d\"]}", $1 ? "," : "", $1, $1 + 1 }' \
+      > s/.shelf-labels.json
+    mv $(seq -f s/n%g 0 3499) s/n3500    # file them in a folder that they lie within
+    time shelf s survey; time shelf s browse n3500
+
+**Right:** 2 to 5 seconds, which the README gives for "a folder for each of 5,000 names in one
+chain", and the ticket accepts. Before the `mv`, they took 2.4 and 3.1.
+
+**Got:** 80 and 75 seconds, run side by side. With 2,500 folders moved into `n2500`, the survey took
+62 by itself.
+
+### Bug 6. No label can be saved on a disk that says `chmod` isn't implemented
+
+That's how a FUSE disk with no permissions can answer.
+
+    mkdir -p s/Huế
+    strace -f -o /dev/null -e inject=fchmod:error=ENOSYS shelf s label tỉnh Huế
+
+**Right:** it's saved. NOTES.md says, "On a disk that has no groups or permissions, labels are saved
+all the same." It is saved with `EPERM` or `EOPNOTSUPP`, or if a labels file is already there.
+
+**Got:** "the system reported an error", exit 2 and no labels file, each time that it's tried.
+
+### More for the owner to decide
+
+README.md or NOTES.md allows each of these, or says nothing. All exit with 0 and print no warning.
+
+8. **Two districts with one name merge their provinces' guidance.** Bến Tre and Tiền Giang each have
+   a `Châu Thành`. Once it's put `within` both, `find --for 'Bến Tre'` lists
+   `Tiền Giang/Châu Thành/`, and adding `--for 'Châu Thành'` doesn't drop it. `browse` flags both
+   folders, but `find` shows nothing. Such names are common, as is `Phường 1`.
+9. **Saying that provinces lie within the country hides guidance from callers.** `--for 'Ba Đình'`
+   lists `Hà Nội/Huế/Đất đai/`, as in the README. After `within 'Toàn quốc' 'Hà Nội' Huế` it doesn't,
+   nor a `Hà Nội - Huế/` that's within both, though they're still under Hà Nội.
+10. **A city and a province don't rule each other out.** After `label 'thành phố' 'Hà Nội'` and
+    `label tỉnh 'Nghệ An'`, `find --for 'Nghệ An'` lists Hà Nội's guidance. Both labels are right in
+    everyday speech, and the README doesn't say that the two need the same kind.
+11. **Undoing a name without its accents reports success, and does nothing.** `detach 'Ba Dinh'`
+    prints "detached" and `unlabel 'Ba Dinh'` prints "unlabelled", while `Ba Đình` keeps both.
+12. **A subfolder is taken for a shelf of its own.** `shelf 'advice/Hà Nội' label …` starts a second
+    labels file there, which searches of `advice` never read or mention.
+13. **A first save under `sudo` locks out the owner of a private shelf.** In someone else's folder
+    of mode 700, the labels file is root's, with mode 600. Later saves do keep a file's owner.
+14. **Shelves that share labels by a hard link part at the next save.** The other shelf keeps the
+    old labels, though the README says that a hard link is followed.

@@ -1591,3 +1591,64 @@ test "every search answers as it does in full, and saves nothing" with scenarios
     expect read_file("s/.shelf-labels.json") == saved
   })
 }
+
+// Returns what a command says of each look-alike that it leaves out.
+fn left_out(typed: Str, others: [Text]) -> Text {
+  others
+    .map(other => "shelf: {typed} doesn't include {other}, which has the same letters\n")
+    .join("")
+}
+
+fn write_labels(entries: [Str]) {
+  write_file("s/.shelf-labels.json", "\{\"names\": [{entries.join(", ")}]}\n")
+}
+
+test "a stray folder or a slip without accents doesn't hide guidance in silence" with scenarios {
+  paths: List<Str> = [
+    "Hà Nội/Đất đai/a.txt",
+    "Ha Noi/Đất đai/b.txt",
+    "Đất đai/Ba Đình/c.txt",
+    "Huế/Đất đai/d.txt",
+  ]
+
+  with_shelf(paths, () => {
+    write_labels([
+      `{"name": "Ba Đình", "kind": "quận", "within": ["Hà Nội"]}`,
+      `{"name": "Ha Noi", "kind": "tỉnh"}`,
+      `{"name": "Huế", "kind": "tỉnh"}`,
+      `{"name": "Hà Nội", "kind": "tỉnh"}`,
+      `{"name": "Đất đai", "kind": "chủ đề"}`,
+    ])
+
+    expect run_command("s find 'ha noi'") == CommandResult {
+      stdout: "s/Ha Noi/Đất đai/b.txt\n",
+      stderr: left_out("ha noi", ["Hà Nội"]),
+    }
+
+    expect run_command("s detach 'Ba Dinh'")
+      == CommandResult { stdout: "Ba Dinh: detached\n", stderr: left_out("Ba Dinh", ["Ba Đình"]) }
+    expect run_command("s label tinh Hue") == CommandResult {
+      stdout: "Hue: labelled tinh\n",
+      stderr: left_out("tinh", ["tỉnh"]) + left_out("Hue", ["Huế"]),
+    }
+
+    expect run_command("s browse Huế --by tinh") == CommandResult {
+      stdout: "Huế: 1 document\n\n(no tinh) (1)\n  Huế/Đất đai/d.txt\n",
+      stderr: left_out("tinh", ["tỉnh"]),
+    }
+  })
+}
+
+test "nor does a caller's name that was labelled without its accents" with scenarios {
+  with_shelf(["Hà Nội/Đất đai/a.txt", "Huế/Đất đai/d.txt", "Đất đai/g.txt"], () => {
+    write_labels([
+      `{"name": "Ha Noi", "kind": "tỉnh"}`,
+      `{"name": "Huế", "kind": "tỉnh"}`,
+      `{"name": "Hà Nội", "kind": "tỉnh"}`,
+      `{"name": "Đất đai", "kind": "chủ đề"}`,
+    ])
+
+    expect run_command("s find --for 'ha noi'")
+      == CommandResult { stdout: "s/Đất đai/g.txt\n", stderr: left_out("ha noi", ["Hà Nội"]) }
+  })
+}

@@ -15,10 +15,10 @@ fn with_shelf(paths: [Str], scene: fn()) {
   })
 }
 
-// Runs a command that has to succeed without a warning, and returns what it printed.
-fn output(command: Str) -> Text {
+// Runs a command that has to succeed with just these warnings, and returns what it printed.
+fn output(command: Str, warnings: Str = "") -> Text {
   ran = run_command("s {command}")
-  expect (ran.exit_code, ran.stderr) == (0, "")
+  expect (ran.exit_code, ran.stderr) == (0, warnings)
   ran.stdout
 }
 
@@ -842,7 +842,7 @@ fn run_both(edit staff: Staff, command: staff_model.Command) {
     return
   }
 
-  expect output(command.line()) == staff.reply(command)
+  expect output(command.line(), staff.warnings_after(command)) == staff.reply(command)
 }
 
 // Returns the survey's rows, each as its heading and then its cells.
@@ -926,7 +926,7 @@ test "joining two lone names and splitting them changes no answer" (
   with_shelf([".keep"], () => {
     // One of the two starts with a label, so that most joins have one to pass on.
     example: List<staff_model.Command> = [:label(:province, [each(first, second)])]
-    _ = build_shelf(filings, example + commands + [:split([first, second])])
+    var staff = build_shelf(filings, example + commands + [:split([first, second])]).staff
     both = "{first.spelling} {second.spelling}"
     questions: List<Text> = [
       "survey",
@@ -937,8 +937,8 @@ test "joining two lone names and splitting them changes no answer" (
       "split {both}",
     ]
     before = questions.map(question => run_command("s {question}"))
-    _ = run_command("s join {both}")  // A join that's refused mustn't change them either.
-    _ = output("split {each(first, second).spelling}")
+    run_both(edit staff, :join(first, [second]))  // One that's refused mustn't change them either.
+    run_both(edit staff, :split([each(first, second)]))
     expect questions.map(question => run_command("s {question}")) == before
   })
 }
@@ -982,8 +982,8 @@ fn build_shelf(filings: [Filing], commands: [staff_model.Command]) -> Shelf {
 }
 
 // Returns the lines that aren't blank, without the padding between cells.
-fn unpadded(command: Str) -> List<Text> {
-  output(command).lines().filter(line => not line.is_empty()).map(line => {
+fn unpadded(command: Str, warnings: Str = "") -> List<Text> {
+  output(command, warnings).lines().filter(line => not line.is_empty()).map(line => {
     " ".repeat(line.size - line.trim_start().size) + cells(line).join("  ")
   })
 }
@@ -1022,13 +1022,15 @@ fn check_queries(shelf: Shelf, words: [staff_model.Word], order: [staff_model.Ki
     return
   }
 
-  expect unpadded("find {typed}") == shelf.under(chosen).map(document => "s/{document.path()}")
-  expect unpadded("scattered {typed}") == shelf.scattered(chosen)
-  expect unpadded("browse {typed}") == shelf.browse(chosen, [], [])
+  warnings = shelf.warnings(words)
+  expect unpadded("find {typed}", warnings)
+    == shelf.under(chosen).map(document => "s/{document.path()}")
+  expect unpadded("scattered {typed}", warnings) == shelf.scattered(chosen)
+  expect unpadded("browse {typed}", warnings) == shelf.browse(chosen, [], [])
 
   known = order.filter(kind => shelf.kinds().has(kind))
   by = known.map(kind => " --by {kind.shown}").join("")
-  expect unpadded("browse {typed}{by}") == shelf.browse(chosen, [], known)
+  expect unpadded("browse {typed}{by}", warnings) == shelf.browse(chosen, [], known)
   for kind in order.filter(each => not known.has(each)) {
     expect run_command("s browse {typed} --by {kind.shown}").exit_code == 1
   }
@@ -1064,11 +1066,13 @@ fn check_callers(
     return
   }
 
-  expect unpadded("find {typed}") == shelf.under(chosen, callers).map(each => "s/{each.path()}")
-  expect unpadded("browse {typed}") == shelf.browse(chosen, callers, [])
+  warnings = shelf.warnings(words, caller_words)
+  expect unpadded("find {typed}", warnings)
+    == shelf.under(chosen, callers).map(each => "s/{each.path()}")
+  expect unpadded("browse {typed}", warnings) == shelf.browse(chosen, callers, [])
   if shelf.kinds().has(kind) {
     for by in [kind.shown, kind.unaccented] {
-      expect unpadded("browse {typed} --by {by}") == shelf.browse(chosen, callers, [kind])
+      expect unpadded("browse {typed} --by {by}", warnings) == shelf.browse(chosen, callers, [kind])
     }
   }
 }
@@ -1650,5 +1654,16 @@ test "nor does a caller's name that was labelled without its accents" with scena
 
     expect run_command("s find --for 'ha noi'")
       == CommandResult { stdout: "s/Đất đai/g.txt\n", stderr: left_out("ha noi", ["Hà Nội"]) }
+  })
+}
+
+test "a kind without accents names every other with its letters, in a save or a search"
+    with scenarios {
+  with_shelf(["a/x"], () => {
+    others: List<Text> = ["tính", "tỉnh"].filter(_ => each(false, true)).map(kind => copy kind)
+    for kind in others + ["tin", "tỉnh thành"] { _ = output("label '{kind}' '{kind} 1'") }
+    _ = output("label tinh a", left_out("tinh", others))
+    _ = output("browse --by tinh --by tinh", left_out("tinh", others))
+    for kind in others { _ = output("browse --by {kind}") }
   })
 }

@@ -41,6 +41,20 @@ pub fn Shelf.caller(self, word: Word) -> Name? {
   }
 }
 
+// Returns what a search that answers for these subjects and callers warns of.
+pub fn Shelf.warnings(self, subjects: [Word], callers: [Word] = []) -> Text {
+  on_shelf = Name.all.filter(name => @has(@staff.label(name)))
+  or_with_kind =
+    Name.all.filter(name => on_shelf.has(name) or @kind(@staff.label(name)) is not none)
+  lines = subjects.flat_map(
+    word => @staff.warnings(word, @subject(word) else panic("refused"), on_shelf)
+  )
+    + callers.flat_map(
+      word => @staff.warnings(word, @caller(word) else panic("refused"), or_with_kind)
+    )
+  Set.of(lines).keys().join("")
+}
+
 // Returns the labels of the names that are typed as this word when they lose their accents.
 fn Shelf.accented(self, word: Word) -> List<Name> {
   Name.all.filter(name => name.unaccented == word.spelling).map(name => @staff.label(name))

@@ -191,6 +191,23 @@ pub fn Staff.given(self) -> List<Name> {
   })
 }
 
+// Returns the warning of each other label's name that loses its accents to become the word.
+pub fn Staff.warnings(self, word: Word, label: Name, known: [Name]) -> List<Text> {
+  others = known.filter(name => name.unaccented == word.spelling and @label(name) != label)
+  others.map(name => {
+    under: Text = if @label(name) == name { "" } else { " (listed under {@label(name).shown})" }
+    "shelf: {word.spelling} doesn't include {name.shown}{under}, which has the same letters\n"
+  })
+}
+
+// Returns the warnings of the command that led to this state.
+pub fn Staff.warnings_after(self, command: Command) -> Text {
+  saved = Name.all.filter(name => @given().has(name) or @group(name).size > 1)
+  Set.of(command.words().flat_map(word => @warnings(word, @label(word.means), saved)))
+    .keys()
+    .join("")
+}
+
 // Returns what the command that led to this state prints.
 pub fn Staff.reply(self, command: Command) -> Text {
   lines: List<Text> = match command {

@@ -1,11 +1,5 @@
 # Notes
 
-## Open questions
-- Rule 13 can't hold for two labels with the same letters, since rule 2 keeps them apart. For now,
-  `Hue` finds just the folder `Hue` if there is one, even beside `Huế`, and is refused if it could
-  be `Huế` or `Huệ`. Joining them settles both. Should the first case warn of the other label? The
-  ticket says that nothing extra is printed, so it doesn't.
-
 ## Rules that must always hold
 1. What staff said about a name stands, whatever the folders suggest.
 2. A name is one label whether its accents are composed or decomposed. Names with different accents
@@ -29,6 +23,7 @@
 13. In a search, a name typed without its accents gives the same answer as the name typed in full,
     unless that would break rule 2.
 14. Searching never changes the saved labels.
+15. A search for a name typed without accents names each other label on the shelf with those letters.
 
 ## Other rules
 - A document is a regular file or a symbolic link. A link is listed where it's filed, marked in
@@ -50,6 +45,10 @@
 - Any other name with no accent or `đ` stands for the names with its letters that could be typed
   there. If those are several labels, the search exits with 1 and suggests them.
 - If `--for`'s NAME can only stand for a label with no kind, it's refused as the full name is.
+- A search warns of look-alikes only if it answers, and a save only if it succeeds. There's a line
+  for each name, which gives the label that it's listed under, and they come before the answer.
+- A save's look-alikes are the names and kinds that the labels file has afterwards, so it doesn't
+  warn of one that's only a folder.
 - Only accents and the bar of `đ` may be left off. Dashes, kinds of space and the Icelandic `Ð`
   still count.
 - A kind's name is matched as a folder's is, and shown in lower case. So `--by tinh` means the kind

@@ -51,10 +51,16 @@ That prints just what `browse 'Đất đai' --for Huế --by năm` does. It work
 finds nothing, and nor does `hanoi`.
 
 Names with different accents still stay apart until you `join` them. If `hue` could be `Huế` or
-`Huệ`, you're asked which you meant. **If a folder is called `Hue`, then `hue` finds only that
-one**, and not `Huế`. The survey lists such pairs. Likewise, once you've given `Hue` a kind,
-`--for hue` means `Hue`, even if it has no folder. If that was a slip, `unlabel` it. After `--for`,
-only names with a kind count, so `--for hue` means `Huế` if `Huệ` has none.
+`Huệ`, you're asked which you meant. If a folder is called `Hue`, then `hue` finds only that one,
+and warns on standard error:
+
+    shelf: hue doesn't include Huế, which has the same letters
+
+Likewise, once you've given `Hue` a kind, `--for hue` means `Hue`, even if it has no folder. If that
+was a slip, `unlabel` it. After `--for`, only names with a kind count, so `--for hue` means `Huế` if
+`Huệ` has none. Either way, you're told of the other labels that are on the shelf or have a kind.
+`--by tinh` warns of other kinds, and a command such as `detach 'Ba Dinh'` of other saved names or
+kinds. Joined names give no warning, and nor does one that's typed with accents.
 
 ## Finding what applies to a caller
 
@@ -180,6 +186,9 @@ Proved about searches:
   the one that's meant, even if it's only an outer name with no folder. Otherwise, a name that could
   be several labels is refused. The kind after `--by` follows the same rule. Dropping the accents
   and comparing the letters are only tested.
+- **A search misses no look-alike.** For a name without accents, it picks out just the names with
+  those letters that have another label and are on the shelf, or after `--for`, have a kind.
+  Printing the warnings is only tested, as are those on kinds and those of commands that save.
 - **Narrowing is exact.** It keeps just the folders that are under all the chosen labels, once each,
   in either order of choosing, however long the chain of `within`. `find` lists all their documents,
   and nothing more.

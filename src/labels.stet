@@ -57,6 +57,14 @@ pub fn Labels.spelling_of(self, name: Id) -> Text {
   @spellings.get(name) else panic("staff's names come from `spell`")
 }
 
+// Returns the names that have a role, or are in a join or a `within`.
+pub fn Labels.mentioned(self) -> Set<Id> {
+  var found = Set.of(@roles.keys())
+  for joined, target in @joins { found.extend([joined, target]) }
+  for (inner, outer) in @within { found.extend([inner, outer]) }
+  found
+}
+
 // Notes how staff spell a name, and returns its id.
 pub fn Labels.spell(edit self, spelling: Str) -> Id {
   name = names.id(spelling)

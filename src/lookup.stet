@@ -49,6 +49,23 @@ pub fn label_meant(shelf: Catalog, purpose: Purpose, typed: Id) -> Id? {
   if meant.all(name => shelf.staff.label_of(name) == label) { label } else { none }
 }
 
+// Returns the names of other labels that the typed name could be taken for. One may come twice.
+pub fn left_out(shelf: Catalog, purpose: Purpose, typed: Id) -> List<Id> {
+  claim every name: Id {
+    result.has(name)
+      == (typed.unaccented() == typed
+        and name.is_typed_as(typed)
+        and (shelf.has_name(name) or accepts(shelf, purpose, name))
+        and not means(shelf, purpose, typed, shelf.staff.label_of(name)))
+  }
+
+  if typed.unaccented() != typed { return [] }
+  meant = label_meant(shelf, purpose, typed)
+  shelf.names_like(typed).filter(name => {
+    (shelf.has_name(name) or accepts(shelf, purpose, name)) and meant != shelf.staff.label_of(name)
+  })
+}
+
 // A name without its accents gives the label that the full name does, unless another label is
 // called just that, or could be typed there with the same letters.
 pub proof fn accents_are_optional(shelf: Catalog, purpose: Purpose, full: Id, bare: Id) {

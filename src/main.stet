@@ -10,6 +10,7 @@ import unix { FileControl, FileInfo }
 import ./browse
 import ./labels_file
 import ./listing
+import ./lookalikes
 import ./names { KindSpelling, Spelling }
 import ./queries
 import ./report { Report }
@@ -93,7 +94,13 @@ fn warn(message: Str) {
   io.print_error("shelf: {printf.replace_control_chars(message)}")
 }
 
+// Call this before printing the answer, since a reader such as `head` can end the program.
+fn warn_once_each(messages: [Text]) {
+  for message in Set.of(messages) { warn(message) }
+}
+
 fn print(out: Report) {
+  warn_once_each(out.warnings)
   io.with_stdout(add => for line in out.lines { add("{line}\n") })
 }
 
@@ -124,17 +131,22 @@ fn run(top: Path, top_name: Str, command: Command, edit problems: List<Text>) {
       shelf = queries.open(top, edit problems)
       chosen = queries.labels_named(shelf, spellings)
       callers = queries.callers_named(shelf, options.callers)
-      print(browse.browse(shelf, chosen, callers, queries.kinds_named(shelf, options.by)))
+      order = queries.kinds_named(shelf, options.by)
+      warn_once_each(lookalikes.in_search(shelf, spellings, options.callers, options.by))
+      print(browse.browse(shelf, chosen, callers, order))
     }
     :find(spellings, options) => {
       shelf = queries.open(top, edit problems)
       chosen = queries.labels_named(shelf, spellings)
       callers = queries.callers_named(shelf, options.callers)
+      warn_once_each(lookalikes.in_search(shelf, spellings, options.callers, []))
       print_paths(queries.find(shelf, chosen, callers, top_name), options)
     }
     :scattered(spellings) => {
       shelf = queries.open(top, edit problems)
-      print(scattered.scattered(shelf, queries.labels_named(shelf, spellings)))
+      chosen = queries.labels_named(shelf, spellings)
+      warn_once_each(lookalikes.in_search(shelf, spellings, [], []))
+      print(scattered.scattered(shelf, chosen))
     }
     :label(kind, spellings) => print(teach(top, :set_role(:kind(names.kind(kind))), spellings))
     :ignore(spellings) => print(teach(top, :set_role(:ignored), spellings))

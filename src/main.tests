@@ -22,6 +22,13 @@ fn output(command: Str, warnings: Str = "") -> Text {
   ran.stdout
 }
 
+// Returns what a command says of each look-alike that it leaves out.
+fn left_out(typed: Str, others: [Text]) -> Text {
+  others
+    .map(other => "shelf: {typed} doesn't include {other}, which has the same letters\n")
+    .join("")
+}
+
 test "names narrow in any order, however the folders are nested" with scenarios {
   with_shelf(["Huế/Thuế/a", "Thuế/2023/Huế/b", "Huế/Đất đai/c", "Thuế/d", "e"], () => {
     expect output("find Huế Thuế") == "s/Huế/Thuế/a\ns/Thuế/2023/Huế/b\n"
@@ -250,7 +257,7 @@ test "the survey shows a joined name's own label while another one counts" with 
     )
 
     expect output("survey").ends_with("  Huế  1  includes Hue (labelled tỉnh if it's split off)\n")
-    expect output("split Hue") == "Hue: labelled tỉnh\n"
+    expect output("split Hue", left_out("Hue", ["Huế"])) == "Hue: labelled tỉnh\n"
   })
 }
 
@@ -286,7 +293,8 @@ test "a borrowed label lasts until the last name with its own is split off" with
         + `{"name": "Huê", "kind": "tỉnh", "joined_to": "Huế"}]}`,
     )
 
-    expect output("split Hue") == "Hue: labelled tỉnh\n"
+    expect output("split Hue", left_out("Hue", ["Huê (listed under Huế)", "Huế"]))
+      == "Hue: labelled tỉnh\n"
     expect output("survey") == """
       2 documents in 2 folders
 
@@ -322,7 +330,8 @@ test "each label in an older file is its name's own" with scenarios {
         + `{"name":"Hà Nội","kind":"tỉnh","ignored":false}]}`,
     )
 
-    expect output("split 'Ha Noi' 'Hà Nội'") == "Ha Noi: labelled tỉnh\nHà Nội: labelled tỉnh\n"
+    expect output("split 'Ha Noi' 'Hà Nội'", left_out("Ha Noi", ["Hà Nội"]))
+      == "Ha Noi: labelled tỉnh\nHà Nội: labelled tỉnh\n"
   })
 }
 
@@ -657,7 +666,7 @@ test "a second province is flagged even if staff only labelled the first" with s
 test "one province spelled twice isn't flagged, and nor are two ignored names" with scenarios {
   with_shelf(["Huế/Hue\u{302}\u{301}/a", "Huế/Hue/b", "cũ/nháp/c"], () => {
     _ = output("ignore cũ nháp")
-    _ = output("label tỉnh Huế Hue")
+    _ = output("label tỉnh Huế Hue", left_out("Hue", ["Huế"]))
     expect output("survey").ends_with("each name\n  Huế/Hue/  1  ! tỉnh: Huế + Hue\n")
     _ = output("join Huế Hue")
     expect not output("survey").contains("Flagged")
@@ -792,7 +801,11 @@ test "every way of browsing matches a simple model" (more: FewPaths, first: Word
       _ = output(command)
     }
 
-    found = output("find {first.spelling} {second.spelling}").lines().map(line => copy line[2..])
+    hides_dotted = (first is :bare or second is :bare) and paths.any(path => path.has(:dotted))
+    warnings = left_out("Hue", if hides_dotted { ["Huệ"] } else { [] })
+    found = output("find {first.spelling} {second.spelling}", warnings)
+      .lines()
+      .map(line => copy line[2..])
     tree = output("browse --by tỉnh").lines().map(line => copy line)
     var expected = List<Text>(), branches = Set<Text>()
     for i, path in paths {
@@ -812,7 +825,7 @@ test "every way of browsing matches a simple model" (more: FewPaths, first: Word
     }
 
     expect found.sorted() == expected.sorted()
-    rows = output("scattered {first.spelling} {second.spelling}")
+    rows = output("scattered {first.spelling} {second.spelling}", warnings)
     expect rows.lines()[1..].map(row => copy row.cut_last('/').0.trim()).sorted()
       == branches.keys().sorted()
   })
@@ -1220,14 +1233,10 @@ test "a province's documents and branches include those of its districts" with s
 
 test "an outer name is on the shelf if something within it is, and gets no guess" with scenarios {
   with_shelf(["Huế/a", "Vinh/b"], () => {
-    for command in [
-      "label tỉnh Huế Hue",
-      "join Huế Huê",
-      "within Trung Huê Vinh Hue",
-      "within 'Đất liền' Huế Trung",
-      "within Trung Huế",
-      "within Nam 'Cà Mau'",
-    ] {
+    _ = output("label tỉnh Huế Hue", left_out("Hue", ["Huế"]))
+    _ = output("join Huế Huê")
+    _ = output("within Trung Huê Vinh Hue", left_out("Hue", ["Huê (listed under Huế)", "Huế"]))
+    for command in ["within 'Đất liền' Huế Trung", "within Trung Huế", "within Nam 'Cà Mau'"] {
       _ = output(command)
     }
 
@@ -1474,7 +1483,7 @@ test "a name with only some of its accents, or other spaces, finds nothing" with
 
 test "a name is saved as it's typed, and doesn't hide an accented one" with scenarios {
   with_regions(() => {
-    expect output("ignore 'Lao dong'") == "Lao dong: ignored\n"
+    expect output("ignore 'Lao dong'", left_out("Lao dong", ["Lao động"])) == "Lao dong: ignored\n"
     expect output("browse {each("'Lao động'", "'lao dong'")} --by 'chủ đề'")
       == "Lao động: 1 document\n\nLao động (1)\n  Lao động/Sài Gòn/d.txt\n"
   })
@@ -1482,7 +1491,7 @@ test "a name is saved as it's typed, and doesn't hide an accented one" with scen
 
 test "a folder with no accents is still found apart from an accented one" with scenarios {
   with_shelf(["Vinh/a", "Vĩnh/b"], () => {
-    expect output("find vinh") == "s/Vinh/a\n"
+    expect output("find vinh", left_out("vinh", ["Vĩnh"])) == "s/Vinh/a\n"
     _ = output("join Vĩnh Vinh")
     expect output("find vinh") == "s/Vinh/a\ns/Vĩnh/b\n"
   })
@@ -1526,13 +1535,13 @@ test "a caller's name needs no accents, even if it has no folder" with scenarios
 test "a caller isn't taken to be from another province with the same letters" with scenarios {
   with_shelf(["Vinh/a", "Vĩnh/b", "Huế/c", "d"], () => {
     refusal = "shelf: --for needs a name with a kind, and"
-    _ = output("label tỉnh Vĩnh Huế Huệ Hue")
-    _ = output("ignore Vinh")
+    _ = output("label tỉnh Vĩnh Huế Huệ Hue", left_out("Hue", ["Huế", "Huệ"]))
+    _ = output("ignore Vinh", left_out("Vinh", ["Vĩnh"]))
     expect run_command("s find --for vinh")
       == CommandResult { exit_code: 1, stderr: "{refusal} vinh has none\n" }
-    expect output("find --for hue") == "s/d\ns/Vinh/a\n"
+    expect output("find --for hue", left_out("hue", ["Huế", "Huệ"])) == "s/d\ns/Vinh/a\n"
 
-    _ = output("unlabel Hue")
+    _ = output("unlabel Hue", left_out("Hue", ["Huế", "Huệ"]))
     expect run_command("s find --for hue") == CommandResult {
       exit_code: 1,
       stderr: "{refusal} hue has none: no folder is named hue. Did you mean Huế or Huệ?\n",
@@ -1542,9 +1551,10 @@ test "a caller isn't taken to be from another province with the same letters" wi
 
 test "only the names that could be typed in full there are in the running" with scenarios {
   with_shelf(["Huế/a", "b"], () => {
-    _ = output("ignore Huế Hue")
+    _ = output("ignore Huế Hue", left_out("Hue", ["Huế"]))
     _ = output("label tỉnh Huệ")
-    expect output("browse hue --for hue").starts_with("Huế, for Huệ: 1 document\n")
+    expect output("browse hue --for hue", left_out("hue", ["Huế"]))
+      .starts_with("Huế, for Huệ: 1 document\n")
   })
 }
 
@@ -1574,8 +1584,9 @@ test "kinds with the same letters stay apart" with scenarios {
       stderr: "shelf: no kind is named tinh. The kinds are tính, tỉnh\n",
     }
 
-    expect output("label tinh c") == "c: labelled tinh\n"
-    expect output("browse c --by tinh") == "c: 1 document\n\nc (1)\n  c/z\n"
+    warnings = left_out("tinh", ["tính", "tỉnh"])
+    expect output("label tinh c", warnings) == "c: labelled tinh\n"
+    expect output("browse c --by tinh", warnings) == "c: 1 document\n\nc (1)\n  c/z\n"
   })
 }
 
@@ -1594,13 +1605,6 @@ test "every search answers as it does in full, and saves nothing" with scenarios
 
     expect read_file("s/.shelf-labels.json") == saved
   })
-}
-
-// Returns what a command says of each look-alike that it leaves out.
-fn left_out(typed: Str, others: [Text]) -> Text {
-  others
-    .map(other => "shelf: {typed} doesn't include {other}, which has the same letters\n")
-    .join("")
 }
 
 fn write_labels(entries: [Str]) {

@@ -1,8 +1,8 @@
-// The lines that a command prints.
+// The lines that a command prints, and its warnings.
 import printf
 import unicode
 
-pub type Report { pub readonly lines: List<Text> = [] }
+pub type Report { pub readonly lines: List<Text> = [], pub warnings: List<Text> = [] }
 
 pub fn Report.new() -> Report { Report {} }
 

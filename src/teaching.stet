@@ -1,6 +1,7 @@
 // The commands with which staff say what names mean.
 import ./labels { Labels, Role, role_text }
 import ./labels_file
+import ./lookalikes
 import ./names { Id }
 import ./nesting { Nesting }
 import ./report { Report }
@@ -25,6 +26,12 @@ pub fn teach(shelf: Path, change: Change, spellings: [Text]) -> Report {
 
   var out = Report()
   for spelling in spellings { out.add(describe(staff, change, names.id(spelling))) }
+  if change is :set_role(some(:kind(kind))) {
+    out.warnings += lookalikes.in_saved_kinds(staff, kind)
+  }
+
+  if change is :put_within(outer) { out.warnings += lookalikes.in_saved_names(staff, [outer]) }
+  out.warnings += lookalikes.in_saved_names(staff, spellings)
   out
 }
 

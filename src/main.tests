@@ -1,6 +1,8 @@
 // These tests run the real main on a simulated machine, whose shelf is the folder s.
 import file_details
 import io
+import sim
+import system
 import unicode
 import server/scenarios {
   CommandResult, check_all_or_nothing, check_concurrent, read_file, run_command, write_file,
@@ -1669,5 +1671,42 @@ test "a kind without accents names every other with its letters, in a save or a 
     _ = output("label tinh a", left_out("tinh", others))
     _ = output("browse --by tinh --by tinh", left_out("tinh", others))
     for kind in others { _ = output("browse --by {kind}") }
+  })
+}
+
+fn move(from: Str, to: Str) {
+  scenarios.main_host().run_function(() => io.rename(system.any_path(from), system.any_path(to)))
+}
+
+// Runs the search once for each of its file operations, with `change` just before that one, and
+// `undo` once it has ended.
+fn interrupt(search: Str, change: concurrent fn(), undo: fn()) -> List<CommandResult> {
+  var results = List<CommandResult>()
+  loop {
+    (ran, changed) = sim.pause_at_file_operation(
+      results.size + 1,
+      1m,
+      () => run_command("s {search}"),
+      _ => change(),
+    )
+    if changed is none { break }
+    results.push(ran)
+    undo()
+  }
+
+  expect results.size > 10
+  results
+}
+
+fn is_incomplete(ran: CommandResult) -> Bool {
+  ran.exit_code == 3 and ran.stderr.contains("shelf: the answer is incomplete: ")
+}
+
+test "a folder that's renamed or moved during a search isn't left out in silence" with scenarios {
+  (from, to) = each(("s/Yên Bái", "s/YÊN BÁI"), ("s/Yên Bái/Đất đai", "s/2023/Đất đai"))
+  with_shelf(["2023/.keep", "Hà Nội/Đất đai/a", "Yên Bái/Đất đai/b"], () => {
+    for ran in interrupt("find 'Đất đai'", () => move(from, to), () => move(to, from)) {
+      expect is_incomplete(ran) or (ran.exit_code, ran.stdout.lines().size) == (0, 2)
+    }
   })
 }

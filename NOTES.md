@@ -11,8 +11,8 @@
    lies within the other.
 5. The advice files are never changed, moved or opened.
 6. A saved label is never lost to a crash, or to a colleague who saves at the same time.
-7. If part of the shelf can't be read, the program says so, and doesn't pass off the rest as the
-   whole.
+7. If part of the shelf can't be read, or is missed because it moves during a search, the program
+   says so, and doesn't pass off the rest as the whole. Saving labels is no reason to warn.
 8. Outside a sticky folder, colleagues who can write to the shelf through its group can all read and
    save a new labels file, whichever of them saved first.
 9. Joining two names that were each alone, and then splitting them, leaves every answer as it was.
@@ -29,6 +29,7 @@
 - A document is a regular file or a symbolic link. A link is listed where it's filed, marked in
   `browse`, and never followed, even to a folder. The shelf itself may be a link.
 - Pipes, sockets, devices and anything whose name starts with a dot are left out.
+- A shelf that's itself renamed during a search counts as missing, unless its labels were read first.
 - Only folder names are labels. File names aren't. Empty folders count as evidence.
 - One folder name is one label, even `Hà Nội - Huế`.
 - Case, and spaces at the ends, don't tell names apart.

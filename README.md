@@ -38,7 +38,24 @@ either province, as `Hà Nội/Huế/` is, until you `ignore` it and put it `wit
 
 It exits with 1 if a name or a kind isn't on the shelf or could be several, or a `--for` name has no
 kind. It exits with 2 for any other error, and 3 if it answered but part of the shelf couldn't be
-read.
+read, or kept changing.
+
+## Searching while others tidy
+
+After reading the shelf, a search or the survey checks that no folder or document has come, gone or
+moved meanwhile. If one has, it reads the shelf again, up to three times in all. Then it gives what
+it found, says that the answer is incomplete and exits with 3. It may do that at once if a folder
+vanishes just as it's opened. Saving labels or editing a document in place is no reason to warn, and
+nor are hidden files, unless they keep changing in several folders at once.
+
+The check goes by each folder's time of last change, so these moves can't be noticed:
+- Any move on a disk that doesn't keep those times, or on a network share that's still showing old
+  ones from its cache.
+- A move within a tick of the disk's clock after the folder's last change, if that clock is behind
+  this machine's.
+- A name that's changed over and over in a folder of hundreds, so that it slips past 17 listings in
+  a row. Likewise, one that moves to and fro within single ticks of the disk's clock.
+- A move that comes after the check. The answer is then whole, but has the old paths.
 
 ## Searching without accents
 
@@ -178,9 +195,8 @@ Proved about searches:
   its documents. A folder's labels are the names in its path, after joins. Hidden names and what's
   behind a link are never looked for.
 - **A folder that's known to be unreadable isn't passed over.** Once the listing reports one, the
-  program can't exit with 0 or 1. The warning and the choice between 2 and 3 are only tested. That
-  every missed folder is reported isn't proved, and **one that's renamed during a search can be left
-  out with no warning** (see REVIEWS.md).
+  program can't exit with 0 or 1. Nor can it unless the check for moves has passed. The warning and
+  the choice between 2 and 3 are only tested, as is that the check notices a move.
 - **A name without its accents picks the same label as the full name,** in a search or after
   `--for`, unless another label has the same letters. If that one is spelled just as you typed, it's
   the one that's meant, even if it's only an outer name with no folder. Otherwise, a name that could
@@ -232,5 +248,7 @@ Only tested:
 - The labels file's group and mode, on a simulated disk and a real one. No test uses a second real
   account, so the tests look at the permissions that a colleague would meet.
 - Each query with a folder that can't be read, and `survey` and `find` with each disk call failing.
+- `survey` and `find` with generated moves before each of their disk calls, and `find` while a
+  folder keeps moving or labels keep being saved, on a simulated disk and a real one.
 - That the built program opens no advice file, by tracing each command. This needs `strace`, and is
   skipped without it.

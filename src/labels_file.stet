@@ -58,7 +58,11 @@ fn locate(shelf: Path) -> Path {
 
 pub fn load(shelf: Path) -> Labels {
   path = locate(shelf)
-  decode(io.read(path) catch io.Error { reason: :missing, .. } { return Labels() })
+  decode(io.read(path) catch io.Error { reason: :missing, .. } {
+    // A shelf that was renamed during the search took its labels with it.
+    if not io.exists(shelf) { fail io.error(shelf, :missing) }
+    return Labels()
+  })
 }
 
 // Changes the saved labels and returns them. Other runs wait their turn. Nothing is saved if

@@ -1,7 +1,12 @@
 // Lists the folders and documents on a shelf. It never opens a document or follows a link.
+part rechecking
+
+import cores
+import file_details
 import file_trees
 import io
-import system
+import system { FileTime }
+import unix { FileInfo, Metadata }
 
 // A file, or a symbolic link to anything. Names are in `system.decode_file_name`'s form.
 pub data Document { name: Text, is_link: Bool = false }
@@ -14,19 +19,66 @@ pub data Listing {
   problems: List<Text> = [],
 }
 
-pub fn read_shelf(shelf: Path) -> Listing {
-  claim if succeeds and result.problems.is_empty() { Listing.add never failed }
+// How often a shelf that keeps changing is walked, before the search settles for a warning.
+const max_walks = 3
 
-  var listing = Listing { folders: Map() }
-  listing.folders[""] = []
-  file_trees.walk_in(io.Folder.open_to_read(shelf), entry => {
-    if entry.name.starts_with(".") { return :skip }
-    listing.add(entry) catch e { listing.problems.push("{e}") }
+pub fn read_shelf(shelf: Path) -> Listing {
+  claim if succeeds and result.problems.is_empty() {
+    Listing.add never failed and last Walk.is_current returned true
+  }
+
+  top = io.Folder.open_to_read(shelf)
+  var walks = 0
+  loop {
+    var done = walk(top)
+    walks += 1
+    if done.is_current(top) { return done.listing }
+    if walks == max_walks or not done.listing.problems.is_empty() {
+      done.listing.problems.push("the shelf changed while it was being read")
+      return done.listing
+    }
+  }
+}
+
+// What a walk found, and what it takes to check that later.
+data Walk {
+  listing: Listing,
+  started: Moment,
+  // Each folder's stamp, from just before it was listed.
+  stamps: List<(Text, Stamp)>,
+  // The paths that couldn't be read, and so are among the problems already.
+  failed: Set<Text> = Set(),
+}
+
+fn walk(top: io.Folder) -> Walk {
+  claim if succeeds and result.listing.problems.is_empty() { Listing.add never failed }
+
+  var done = Walk {
+    listing: Listing { folders: Map() },
+    started: Clock.now(),
+    stamps: [("", Stamp.of(file_details.metadata_of(top)))],
+  }
+
+  done.listing.folders[""] = []
+  file_trees.walk_in(top, entry => {
+    if is_hidden(entry.name) { return :skip }
+    done.listing.add(entry) catch e {
+      done.listing.problems.push("{e}")
+      done.failed.add(system.decode_file_name(entry.relative_path))
+    }
+
+    if entry.event is :found(:folder) {
+      details = file_trees.metadata_of(entry) else panic("the walk keeps a folder's metadata")
+      done.stamps.push((system.decode_file_name(entry.relative_path), Stamp.of(details)))
+    }
+
     :enter
   })
 
-  listing
+  done
 }
+
+fn is_hidden(name: [u8]) -> Bool { name.starts_with(".") }
 
 fn Listing.add(edit self, entry: file_trees.WalkEntry) {
   claim fails == (entry.event is :failed(_) | :found(:unknown))

@@ -22,8 +22,12 @@ import ./teaching { teach }
 // apart from reading, creating and updating the labels file.
 claim never uses files except [
   io.Folder.open_to_read,
+  io.Folder.subfolder,
   file_trees.walk_in,
+  file_trees.metadata_of,
+  FileInfo.read_folder,
   file_details.metadata,
+  file_details.metadata_in,
   io.stat,
   io.is_within,
   io.read,

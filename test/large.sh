@@ -59,7 +59,7 @@ mkdir -p "deep/$(seq -s / 1000 1999)"
 ln -s nowhere link
 mkdir -p "top/$(seq -s / 1 500)"
 mv link deep "top/$(seq -s / 1 500)"
-"$PROGRAM" top find 1 500 | expect_count 1 deep
+timeout 15 "$PROGRAM" top find 1 500 | expect_count 1 deep
 "$PROGRAM" top survey | grep -x '1 document in 1,501 folders' | expect_count 1 'deep survey'
 
 mkdir busy

@@ -1816,3 +1816,51 @@ test "a colleague's labels, a hidden file or an edit is no reason to warn" with 
     expect ran == whole
   })
 }
+
+test "a district's caller gets a two-province folder, though both are in the country"
+    with scenarios {
+  paths: List<Str> = [
+    "Ba Đình/a.txt",
+    "Ba Đình/Cầu Giấy/b.txt",
+    "Cầu Giấy/c.txt",
+    "Huế/d.txt",
+    "Hà Nội/e.txt",
+    "Hà Nội/Huế/f.txt",
+    "Hà Nội/Sóc Sơn/g.txt",
+    "Hà Nội - Huế/h.txt",
+    "Hà Tây/i.txt",
+    "Toàn quốc/j.txt",
+  ]
+
+  with_shelf(paths, () => {
+    write_labels([
+      `{"name": "Ba Đình", "kind": "quận", "within": ["Hà Nội"]}`,
+      `{"name": "Cầu Giấy", "kind": "quận", "within": ["Hà Nội"]}`,
+      `{"name": "Huế", "kind": "tỉnh", "within": ["Toàn quốc"]}`,
+      `{"name": "Hà Nội", "kind": "tỉnh", "within": ["Toàn quốc"]}`,
+      `{"name": "Hà Nội - Huế", "within": ["Huế", "Hà Nội"], "ignored": true}`,
+      `{"name": "Hà Tây", "kind": "tỉnh", "within": ["Hà Nội"]}`,
+      `{"name": "Kim Mã", "kind": "phường", "within": ["Ba Đình"]}`,
+      `{"name": "Sóc Sơn", "kind": "huyện", "within": ["Hà Nội"]}`,
+      `{"name": "Toàn quốc", "ignored": true}`,
+    ])
+
+    expect output("find --for 'Ba Đình'") == """
+      s/Ba Đình/a.txt
+      s/Ba Đình/Cầu Giấy/b.txt
+      s/Hà Nội/e.txt
+      s/Hà Nội/Huế/f.txt
+      s/Hà Nội - Huế/h.txt
+      s/Toàn quốc/j.txt
+
+      """
+
+    expect output("browse 'Cầu Giấy' --for 'Kim Mã' --by tỉnh") == """
+      Cầu Giấy, for Kim Mã: 1 document
+
+      Hà Nội (1)
+        Ba Đình/Cầu Giấy/b.txt  (general)  ! quận: Ba Đình + Cầu Giấy
+
+      """
+  })
+}

@@ -137,6 +137,20 @@ pub proof fn own_guidance_is_kept(shelf: Catalog, folder: Folder, caller: Id) {
   claim select(shelf, [], [caller]).has(folder)
 }
 
+// A caller is offered what's filed for their province `home`, whichever other provinces share it,
+// and whatever those all lie within. Here, all that it's under with a kind are such provinces.
+pub proof fn shared_guidance_is_kept(shelf: Catalog, folder: Folder, caller: Id, home: Id) {
+  require shelf.folders.has(folder) and shelf.is_under(folder, home)
+  require shelf.nesting.is_in(caller, home)
+  require every label: Id {
+    if shelf.is_under(folder, label) and shelf.kind_of(label) is not none and label != home {
+      shelf.kind_of(label) == shelf.kind_of(home) and not shelf.nesting.is_in(label, home)
+    }
+  }
+
+  claim select(shelf, [], [caller]).has(folder)
+}
+
 // A caller from the province `home` is only offered what's under any `other` province if it's also
 // under a province that they're in.
 pub proof fn no_other_province(

@@ -93,6 +93,11 @@ fn Shelf.passes(self, folder: [Word], name: Name) -> Bool {
     @kind(label) is not none
       and not theirs.has(label)
       and @staff.outers(label).any(outer => theirs.has(outer))
+      and not theirs.any(own => {
+        @is_under(folder, [own])
+          and @kind(own) == @kind(label)
+          and not @staff.outers(label).has(own)
+      })
   })
 
   not is_elsewhere and theirs.filter_map(label => @kind(label)).all(kind => {

@@ -88,7 +88,8 @@
 - The caller's labels are `--for`'s NAME and all that it lies within. A document that isn't under
   NAME is kept as general, unless it's under a label that has a kind and lies within one of the
   caller's without being one, or under a label of a kind that the caller's have but under none of
-  the caller's of that kind.
+  the caller's of that kind. The first doesn't rule it out if it's also under a caller's label of
+  that label's kind, which that label doesn't lie within.
 - A document has to pass every `--for`, and is marked as general if it's general for any of them.
 - `--for`'s NAME needs no folder, but it needs a kind, which may be a guess.
 - With `--for`, `browse` always lists the documents, and NAME stays among the choices to narrow by.

@@ -105,8 +105,9 @@ That prints these lines, and then what else to narrow by:
       Đất đai/Ha Noi/2024/hướng dẫn.txt  (general)
 
 `--for` keeps the documents under that name, and marks the others that apply as general. It leaves
-out those for another district of Hà Nội, or for another province. Repeat it to add `--for 2023`.
-`find` takes it too. The name needs a kind, but no folder.
+out those for another district of Hà Nội, or for another province. `Hà Nội/Huế/` is Hà Nội's too, so
+it's kept, even if both are `within` Toàn quốc. Repeat `--for` to add `--for 2023`. `find` takes it
+too. The name needs a kind, but no folder.
 
 **Read the survey before you rely on it.** `--for` only rules out what it can place:
 - A province that's "not placed" has no kind, so its guidance can pass as general. And if it's the
@@ -210,8 +211,9 @@ Proved about searches:
   and nothing more.
 - **A caller gets what applies.** `--for` keeps all the folders under the name, and just those
   others that NOTES.md calls general. If the name is in a province, it keeps no folder that's only
-  under other provinces. That holds for names that have the kind of a province, so it says nothing
-  of one that's unplaced or wrongly guessed.
+  under other provinces. It does keep one that its province shares with others outside it, if no
+  other label with a kind is over that folder. Both hold for names that have the kind of a province,
+  so they say nothing of one that's unplaced or wrongly guessed.
 - **Two provinces are flagged, and grouped under both.** A folder has a flag exactly when it's under
   two labels of one kind, neither within the other. Grouping by a kind puts it once under each label
   of that kind that it's under, or under "none". The flag's wording and the nesting of `--by`'s

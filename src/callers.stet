@@ -7,16 +7,30 @@ import ./nesting { chains_join }
 // that it lies within.
 pub spec fn applies(shelf: Catalog, folder: Folder, caller: Id) -> Bool {
   shelf.is_under(folder, caller) or every label: Id {
-    if shelf.is_under(folder, label) and shelf.kind_of(label) is some(kind) {
-      not is_another_part(shelf, label, caller) and not misses_kind(shelf, folder, kind, caller)
-    }
+    if shelf.is_under(folder, label) { not rules_out(shelf, folder, label, caller) }
   }
+}
+
+spec fn rules_out(shelf: Catalog, folder: Folder, label: Id, caller: Id) -> Bool {
+  kind = shelf.kind_of(label) else return false
+  (is_another_part(shelf, label, caller) and not is_shared(shelf, folder, label, caller))
+    or misses_kind(shelf, folder, kind, caller)
 }
 
 // The label lies within one of the caller's without being one, as a neighboring district does.
 spec fn is_another_part(shelf: Catalog, label: Id, caller: Id) -> Bool {
   not shelf.nesting.is_in(caller, label) and any own: Id {
     shelf.nesting.is_in(caller, own) and shelf.nesting.is_in(label, own)
+  }
+}
+
+// The folder is also under a caller's label of this one's kind, which this one doesn't lie within.
+spec fn is_shared(shelf: Catalog, folder: Folder, label: Id, caller: Id) -> Bool {
+  any own: Id {
+    shelf.nesting.is_in(caller, own)
+      and shelf.is_under(folder, own)
+      and shelf.kind_of(own) == shelf.kind_of(label)
+      and not shelf.nesting.is_in(label, own)
   }
 }
 
@@ -93,7 +107,8 @@ fn CallerLabels.admits(self, shelf: Catalog, folder: Folder) -> Bool {
   claim if @is_on(shelf) { result == applies(shelf, folder, @caller) }
 
   over = shelf.labels_over(folder)
-  met_kinds = kinds_of(shelf, over.intersection(@own))
+  met = over.intersection(@own)
+  met_kinds = kinds_of(shelf, met)
   prove if @is_on(shelf) {
     every label: Id {
       is_another_part(shelf, label, @caller) == (@parts.has(label) and not @own.has(label))
@@ -106,14 +121,60 @@ fn CallerLabels.admits(self, shelf: Catalog, folder: Folder) -> Bool {
     }
   }
 
+  prove if @is_on(shelf) {
+    every label: Id {
+      is_shared(shelf, folder, label, @caller) == has_peer(shelf, label, met)
+    }
+  }
+
   if over.has(@caller) { return true }
+  var cleared = Set<Id>()
   for label in over {
+    invariant every done in cleared { has_peer(shelf, done, met) }
+    invariant every done in over {
+      if @is_on(shelf) and not _rest.has(done) { not rules_out(shelf, folder, done, @caller) }
+    }
+
     kind = shelf.kind_of(label) else continue
-    if @parts.has(label) and not @own.has(label) { return false }
     if @kinds.has(kind) and not met_kinds.has(kind) { return false }
+    if @parts.has(label) and not @own.has(label) and not cleared.has(label) {
+      cleared.add_all(with_peer(shelf, label, met) else return false)
+    }
   }
 
   true
+}
+
+// One of `own` is of this label's kind, and the label doesn't lie within it.
+spec fn has_peer(shelf: Catalog, label: Id, own: Set<Id>) -> Bool {
+  any peer: Id {
+    own.has(peer)
+      and shelf.kind_of(peer) == shelf.kind_of(label)
+      and not shelf.nesting.is_in(label, peer)
+  }
+}
+
+// If the label has a peer, returns it and its outer labels of that kind. They have one too, so a
+// long chain needn't be followed again from each of them.
+fn with_peer(shelf: Catalog, label: Id, own: Set<Id>) -> Set<Id>? {
+  claim (result is not none) == has_peer(shelf, label, own)
+  claim if result is some(found) {
+    found.has(label) and every each in found { has_peer(shelf, each, own) }
+  }
+
+  kind = shelf.kind_of(label)
+  var outers = shelf.nesting.around([label])
+  if not own.any(peer => shelf.kind_of(peer) == kind and not outers.has(peer)) { return none }
+  prove every outer in outers {
+    every peer: Id {
+      if shelf.nesting.is_in(outer, peer) { shelf.nesting.is_in(label, peer) }
+    }
+  } by {
+    chains_join(shelf.nesting, label, outer, peer)
+  }
+
+  outers.retain(outer => shelf.kind_of(outer) == kind)
+  outers
 }
 
 fn kinds_of(shelf: Catalog, labels: Set<Id>) -> Set<Kind> {

@@ -54,6 +54,12 @@ timeout 30 "$PROGRAM" few browse --for n7 | grep general | expect_count 1 'chain
 timeout 30 "$PROGRAM" few scattered | grep branches | expect_count 25000 'chain overview'
 timeout 30 "$PROGRAM" few within n0 n50000 2>&1 | grep 'within itself' | expect_count 1 'long loop'
 
+# A caller's province shares a folder with the whole chain, and both lie within its top.
+"$PROGRAM" few label k town > /dev/null
+"$PROGRAM" few within other town > /dev/null
+"$PROGRAM" few within n50000 other > /dev/null
+timeout 30 "$PROGRAM" few find --for town | expect_count 1 'shared with a chain'
+
 # This path is longer than the 4,096 bytes that a system call takes.
 mkdir -p "deep/$(seq -s / 1000 1999)"
 ln -s nowhere link

@@ -1,15 +1,18 @@
 #!/usr/bin/env python3
 # Saves labels on real shelves that have access lists, and reads the labels file's list back. The
 # lists are in setfacl's form, but are set as extended attributes, since setfacl may be missing.
+import itertools
 import os
+import random
 import struct
 import subprocess
 import sys
 
 TAGS = {1: "u", 2: "u", 4: "g", 8: "g", 16: "m", 32: "o"}
+LETTERS = ["---", "-w-", "r--", "rw-"]
 NO_ID = 0xFFFFFFFF
 ME, MY_GROUP = os.getuid(), os.getgid()
-OFFICE, STAFF, LAN = 5000, 5001, 5002
+OFFICE, STAFF, OWNER, LAN, STRANGER = range(5000, 5005)
 
 
 def set_list(path, kind, entries):
@@ -27,30 +30,74 @@ def get_list(path):
         return ""
     entries = struct.iter_unpack("<HHI", os.getxattr(path, "system.posix_acl_access")[4:])
     return ",".join(
-        f"{TAGS[tag]}:{'' if name == NO_ID else name}:{['---', '-w-', 'r--', 'rw-'][bits >> 1]}"
+        f"{TAGS[tag]}:{'' if name == NO_ID else name}:{LETTERS[bits >> 1]}"
         for tag, bits, name in entries
     )
 
 
-def make_shelf(shelf, mode, access=None, default=None):
+def make_shelf(shelf, mode, access=None, default=None, owner=ME):
     os.mkdir(shelf)
-    os.chown(shelf, -1, OFFICE)
+    os.chown(shelf, owner, OFFICE)
     os.chmod(shelf, mode)
     for kind, entries in ("access", access), ("default", default):
         if entries:
             set_list(shelf, kind, entries)
 
 
-# Saves a label while the system calls in `faults` fail, and checks the file that's left.
-def check_save(shelf, mode, group, entries, faults=(), warns=False, name="Huế"):
+def labels_on(shelf):
+    return f"{shelf}/.shelf-labels.json"
+
+
+# Saves a label while the system calls in `faults` fail, and tells whether it warned.
+def save(shelf, faults=(), name="Huế"):
     tracer = ["strace", "-f", "-o", "/dev/null"] + [f"--inject={fault}" for fault in faults]
     command = tracer + [os.environ["PROGRAM"], shelf, "label", "tỉnh", name]
     ran = subprocess.run(command, capture_output=True, encoding="utf-8")
     assert (ran.returncode, ran.stdout) == (0, f"{name}: labelled tỉnh\n"), (shelf, ran)
-    assert "shut out" in ran.stderr if warns else ran.stderr == "", (shelf, ran)
-    path = f"{shelf}/.shelf-labels.json"
+    assert ran.stderr == "" or "colleagues may be shut out" in ran.stderr, (shelf, ran)
+    assert os.listdir(shelf) == [".shelf-labels.json"], shelf
+    return ran.stderr != ""
+
+
+def check_save(shelf, mode, group, entries, faults=()):
+    assert not save(shelf, faults), shelf
+    path = labels_on(shelf)
     found = (oct(os.stat(path).st_mode & 0o777), os.stat(path).st_gid, get_list(path))
     assert found == (oct(mode), group, entries), (shelf, found)
+
+
+# Returns which of r and w this person has, by the rules in acl(5).
+def rights(path, user, groups):
+    found = os.stat(path)
+    owner, group, others = (LETTERS[(found.st_mode >> at & 7) >> 1] for at in (6, 3, 0))
+    entries = (get_list(path) or f"u::{owner},g::{group},o::{others}").split(",")
+    given = {entry[:-4]: set(entry[-3:]) - {"-"} for entry in entries}
+    mask = given.get("m:", {"r", "w"})
+    if user == found.st_uid:
+        return given["u:"]
+    if f"u:{user}" in given:
+        return given[f"u:{user}"] & mask
+    keys = [f"g:{group}" for group in groups] + (["g:"] if found.st_gid in groups else [])
+    matches = [given[key] for key in keys if key in given]
+    return set().union(*matches) & mask if matches else given["o:"]
+
+
+# Checks that nobody but the saver gets more than the folder gives, and tells whether any get less.
+def shuts_anyone_out(shelf):
+    is_short = False
+    for user, size in itertools.product((OWNER, LAN, STRANGER), range(4)):
+        for groups in itertools.combinations((MY_GROUP, OFFICE, STAFF), size):
+            wanted, got = rights(shelf, user, groups), rights(labels_on(shelf), user, groups)
+            story = (shelf, user, groups, get_list(shelf), get_list(labels_on(shelf)))
+            assert got <= wanted, story
+            is_short |= got != wanted
+    return is_short
+
+
+def random_list(draw):
+    named = [f"u:{ME}", f"u:{OWNER}", f"u:{LAN}", "g:", f"g:{MY_GROUP}", f"g:{OFFICE}", f"g:{STAFF}"]
+    keys = ["u:"] + [key for key in named if key == "g:" or draw.random() < 0.5] + ["m:", "o:"]
+    return ",".join(f"{key}:{draw.choice(['---', 'r-x', 'r-x', 'rwx', 'rwx', '-wx'])}" for key in keys)
 
 
 try:
@@ -74,3 +121,17 @@ check_save("lan", 0o660, OFFICE, f"u::rw-,u:{ME}:rw-,u:{LAN}:rw-,g::r--,m::rw-,o
 make_shelf("staff", 0o770, access=WITH_STAFF, default=WITH_STAFF)
 shared = f"u::rw-,u:{ME}:rw-,g::---,g:{OFFICE}:rw-,g:{STAFF}:rw-,m::rw-,o::---"
 check_save("staff", 0o660, MY_GROUP, shared, faults=OUTSIDER)
+
+NO_SETTING = [f"fsetxattr:error={error}" for error in ("EPERM", "EOPNOTSUPP", "ENOSPC", "EINVAL")]
+NO_READING = ["fgetxattr:error=EIO"]
+draw = random.Random(1)
+for number in range(200):
+    shelf = f"random{number}"
+    access, default = draw.choice([(True, False), (True, True), (False, True)])
+    lists = [random_list(draw) if is_wanted else None for is_wanted in (access, default)]
+    make_shelf(shelf, draw.choice([0o750, 0o775, 0o2770]), *lists, owner=draw.choice([ME, OWNER]))
+    outsider = draw.choice([[], OUTSIDER])
+    trouble = [draw.choice(NO_SETTING + NO_READING)] if draw.random() < 0.25 else []
+    has_warned = save(shelf, outsider + trouble)
+    assert has_warned == (shuts_anyone_out(shelf) or bool(trouble)), shelf
+    assert outsider or trouble or not has_warned, shelf

@@ -24,6 +24,7 @@
     unless that would break rule 2.
 14. Searching never changes the saved labels.
 15. A search for a name typed without accents names each other label on the shelf with those letters.
+16. Someone whom the top folder's access list lets only read can't write a new labels file.
 
 ## Other rules
 - A document is a regular file or a symbolic link. A link is listed where it's filed, marked in
@@ -96,8 +97,14 @@
 - Choosing two provinces finds what's under both, and not what's under either.
 - Two folders whose names differ only in spelling are two branches in `scattered`.
 - Control characters and bytes that aren't UTF-8 are printed as U+FFFD, except by `find -0`.
-- If a new labels file can't get the top folder's group, its group gets what everyone else does.
-- A first saver who doesn't own the top folder also gets what its group does, so 570 gives 660.
+- With no access list, if a new labels file can't get the top folder's group, its group gets what
+  everyone else does. A first saver who doesn't own the top folder also gets what its group does, so
+  570 gives 660.
+- With an access list, the file's owner may read and write it. If the file has a group that isn't on
+  the list, that gets what outsiders and all the listed groups have in common.
+- If the list can't be set, others get only what everyone on it has. If it can't be read, they get
+  nothing.
+- A top folder that has only a default list counts as having the list that its mode stands for.
 - On a disk that has no groups or permissions, labels are saved all the same.
 - A save that's denied tries again for about a second before it fails.
 - A damaged labels file stops every command, and is never overwritten. It's damaged if it has a name

@@ -139,6 +139,16 @@ to. To share an older one, have its owner run these, with 660 if outsiders shoul
     chgrp --reference=advice advice/.shelf-labels.json
     chmod 664 advice/.shelf-labels.json
 
+If the top folder has an access list (a POSIX ACL), a new labels file gets a list that lets people
+read and write as the folder's does, and names the folder's owner. Entries that new files would
+inherit don't count. If that can't be arranged, your label is still saved, nobody else gets more
+than the folder gives them, and you're warned that colleagues may be shut out.
+
+To let them in, or to mend an older file or follow a change to the folder's list, see who's on it
+with `getfacl advice`. Then have the file's owner give them the same, and not use the `chmod` above:
+
+    setfacl --set u::rw,g::-,o::-,u:lan:rw,g:staff:rw,g:readers:r advice/.shelf-labels.json
+
 In a sticky folder, such as one of mode 1777 or 3775, only the file's owner can count on saving,
 since a save replaces the file. `chmod -t advice` lifts that limit.
 
@@ -186,10 +196,14 @@ Proved about staff's commands:
 - **Loading drops no name's own label.** Joins that were edited by hand into a chain or a cycle, or
   that lead to a missing entry, can't override one. Reading each entry from the JSON is only tested,
   as is that a sound file is accepted.
-- **A new labels file's mode lets colleagues in.** If the file has the folder's group, and that
-  group may read and write the folder, the mode that's chosen lets it read and write the file.
-  Outsiders get the read and write permissions that the folder gives them. Setting the group and
-  that mode is only tested.
+- **A new labels file's mode lets colleagues in,** on a shelf with no access list. If the file has
+  the folder's group, and that group may read and write the folder, the mode that's chosen lets it
+  read and write the file. Outsiders get the read and write permissions that the folder gives them.
+  Setting the group and that mode is only tested.
+- **Fitting an access list to the file's group gives nobody more.** Nor does it give anyone less,
+  unless it reports that. Where the list can't be set, the rights that are chosen for others are
+  ones that everyone has. Reading the list, naming the folder's owner in it, setting it or a mode,
+  and the warning are only tested.
 
 Proved about searches:
 - **Nothing that was found is dropped.** The catalog has each folder that was found, once, with all
@@ -248,7 +262,8 @@ Only tested:
   and up to three levels of `--by`. The model takes the inferred kinds from the survey.
 - That labels survive crashes and simultaneous edits.
 - The labels file's group and mode, on a simulated disk and a real one. No test uses a second real
-  account, so the tests look at the permissions that a colleague would meet.
+  account, so the tests look at the permissions that a colleague would meet. Access lists are tried
+  only on a real disk, which needs root, Python and `strace`, and is skipped without the first or last.
 - Each query with a folder that can't be read, and `survey` and `find` with each disk call failing.
 - `survey` and `find` with generated moves before each of their disk calls, and `find` while a
   folder keeps moving or labels keep being saved, on a simulated disk and a real one.

@@ -38,6 +38,8 @@ claim never uses files except [
   file_changes.with_uncommitted_file_in,
   file_changes.PendingFile.commit,
   FileInfo.stat_of,
+  FileInfo.get_attribute,
+  FileControl.set_attribute,
   FileControl.chown_in,
   FileControl.chmod_in,
   Disk.write_at,

@@ -55,12 +55,11 @@ def save(shelf, faults=(), name="Huế"):
     ran = subprocess.run(command, capture_output=True, encoding="utf-8")
     assert (ran.returncode, ran.stdout) == (0, f"{name}: labelled tỉnh\n"), (shelf, ran)
     assert ran.stderr == "" or "colleagues may be shut out" in ran.stderr, (shelf, ran)
-    assert os.listdir(shelf) == [".shelf-labels.json"], shelf
     return ran.stderr != ""
 
 
-def check_save(shelf, mode, group, entries, faults=()):
-    assert not save(shelf, faults), shelf
+def check_save(shelf, mode, group, entries, faults=(), name="Huế"):
+    assert not save(shelf, faults, name), shelf
     path = labels_on(shelf)
     found = (oct(os.stat(path).st_mode & 0o777), os.stat(path).st_gid, get_list(path))
     assert found == (oct(mode), group, entries), (shelf, found)
@@ -122,6 +121,10 @@ make_shelf("staff", 0o770, access=WITH_STAFF, default=WITH_STAFF)
 shared = f"u::rw-,u:{ME}:rw-,g::---,g:{OFFICE}:rw-,g:{STAFF}:rw-,m::rw-,o::---"
 check_save("staff", 0o660, MY_GROUP, shared, faults=OUTSIDER)
 
+# Lan can save too, though she can't keep the file's group.
+lans = f"u::rw-,u:{ME}:rw-,u:{LAN}:rw-,g::---,g:{OFFICE}:r--,m::rw-,o::---"
+check_save("lan", 0o660, MY_GROUP, lans, faults=OUTSIDER, name="Vinh")
+
 NO_SETTING = [f"fsetxattr:error={error}" for error in ("EPERM", "EOPNOTSUPP", "ENOSPC", "EINVAL")]
 NO_READING = ["fgetxattr:error=EIO"]
 draw = random.Random(1)
@@ -133,5 +136,6 @@ for number in range(200):
     outsider = draw.choice([[], OUTSIDER])
     trouble = [draw.choice(NO_SETTING + NO_READING)] if draw.random() < 0.25 else []
     has_warned = save(shelf, outsider + trouble)
+    assert os.listdir(shelf) == [".shelf-labels.json"], shelf
     assert has_warned == (shuts_anyone_out(shelf) or bool(trouble)), shelf
     assert outsider or trouble or not has_warned, shelf

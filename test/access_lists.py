@@ -2,11 +2,13 @@
 # Saves labels on real shelves that have access lists, and reads the labels file's list back. The
 # lists are in setfacl's form, but are set as extended attributes, since setfacl may be missing.
 import itertools
+import json
 import os
 import random
 import struct
 import subprocess
 import sys
+from concurrent.futures import ThreadPoolExecutor
 
 TAGS = {1: "u", 2: "u", 4: "g", 8: "g", 16: "m", 32: "o"}
 LETTERS = ["---", "-w-", "r--", "rw-"]
@@ -48,11 +50,21 @@ def labels_on(shelf):
     return f"{shelf}/.shelf-labels.json"
 
 
-# Saves a label while the system calls in `faults` fail, and tells whether it warned.
-def save(shelf, faults=(), name="Huế"):
+def saved_names(shelf):
+    with open(labels_on(shelf), encoding="utf-8") as file:
+        return {entry["name"] for entry in json.load(file)["names"]}
+
+
+# Runs a command while the system calls in `faults` fail.
+def run(shelf, faults, *words):
     tracer = ["strace", "-f", "-o", "/dev/null"] + [f"--inject={fault}" for fault in faults]
-    command = tracer + [os.environ["PROGRAM"], shelf, "label", "tỉnh", name]
-    ran = subprocess.run(command, capture_output=True, encoding="utf-8")
+    command = tracer + [os.environ["PROGRAM"], shelf, *words]
+    return subprocess.run(command, capture_output=True, encoding="utf-8")
+
+
+# Saves a label, and tells whether that warned.
+def save(shelf, faults=(), name="Huế"):
+    ran = run(shelf, faults, "label", "tỉnh", name)
     assert (ran.returncode, ran.stdout) == (0, f"{name}: labelled tỉnh\n"), (shelf, ran)
     assert ran.stderr == "" or "colleagues may be shut out" in ran.stderr, (shelf, ran)
     return ran.stderr != ""
@@ -139,3 +151,30 @@ for number in range(200):
     assert os.listdir(shelf) == [".shelf-labels.json"], shelf
     assert has_warned == (shuts_anyone_out(shelf) or bool(trouble)), shelf
     assert outsider or trouble or not has_warned, shelf
+
+    # A later save by someone outside the file's group is held to the same.
+    if not has_warned:
+        assert save(shelf, OUTSIDER, name="Vinh") == shuts_anyone_out(shelf), shelf
+        assert saved_names(shelf) == {"Huế", "Vinh"}, shelf
+
+# Savers inside and outside the file's group take turns. Switching the folder's setgid bit changes
+# the group that their drafts start with, so the outsiders are outside again in each round.
+make_shelf("busy", 0o750, access=WITH_LAN)
+names = {f"name{number}" for number in range(12)}
+for turn in range(4):
+    save("busy")
+    os.chmod("busy", os.stat("busy").st_mode ^ 0o2000)
+    faults = [OUTSIDER if number % 3 else [] for number in range(len(names))]
+    with ThreadPoolExecutor(len(names)) as pool:
+        list(pool.map(save, itertools.repeat("busy"), faults, [f"{name} {turn}" for name in names]))
+assert len(saved_names("busy")) == 1 + 4 * len(names) and not shuts_anyone_out("busy")
+
+# A save that's refused, or meets a failing disk, leaves the file as it was and no draft.
+make_shelf("failing", 0o750, access=WITH_LAN)
+save("failing")
+before = os.stat(labels_on("failing")).st_ino
+for call in "faccessat2:error=EACCES", "fsetxattr:error=EIO", "pwrite64:error=ENOSPC", "fsync:error=EIO":
+    assert run("failing", OUTSIDER + [call], "label", "tỉnh", "Vinh").returncode == 2, call
+assert run("failing", OUTSIDER, "within", "Vinh", "Vinh").returncode == 2
+assert os.listdir("failing") == [".shelf-labels.json"]
+assert os.stat(labels_on("failing")).st_ino == before

@@ -104,6 +104,7 @@
   the list, that gets what outsiders and all the listed groups have in common.
 - If the list can't be set, others get only what everyone on it has. If it can't be read, they get
   nothing.
+- A later save that has to change the file's group warns too, if that takes a right from anyone.
 - A top folder that has only a default list counts as having the list that its mode stands for.
 - On a disk that has no groups or permissions, labels are saved all the same.
 - A save that's denied tries again for about a second before it fails.

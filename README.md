@@ -144,7 +144,10 @@ read and write as the folder's does, and names the folder's owner. Entries that 
 inherit don't count. If that can't be arranged, your label is still saved, nobody else gets more
 than the folder gives them, and you're warned that colleagues may be shut out.
 
-To let them in, or to mend an older file or follow a change to the folder's list, see who's on it
+Anyone whom the file's list lets write can save. If they aren't in the file's group, it takes theirs,
+and the old group keeps its rights by name. That doesn't work through a link.
+
+To let colleagues in, or to mend an older file or follow a change to the folder's list, see who's on it
 with `getfacl advice`. Then have the file's owner give them the same, and not use the `chmod` above:
 
     setfacl --set u::rw,g::-,o::-,u:lan:rw,g:staff:rw,g:readers:r advice/.shelf-labels.json
@@ -240,9 +243,9 @@ Proved about the whole program, trusting Stet's file library:
 - **Searching saves nothing.** `survey`, `find`, `browse` and `scattered` never create or write the
   labels file.
 - **Advice files are left alone.** The program lists folders and looks at names, and the only file
-  that it reads or replaces is the labels file. It sets permissions only on a file that it has open.
-  That it creates no other file, and sets no other's permissions, is tested, and checked at run
-  time. The proof doesn't cover where the name .shelf-labels.json leads. A symbolic link that ends
+  that it reads is the labels file. It replaces only a file of that name, and sets permissions only
+  on a file that it has open. That it creates or replaces no other file, and sets no other's
+  permissions, is tested, and checked at run time. The proof doesn't cover where the name .shelf-labels.json leads. A symbolic link that ends
   on the shelf is refused at run time, just before each use. A hard link, a link to an outside file
   and a link that's swapped in after that check are followed, and the file they lead to counts as
   labels.
@@ -260,7 +263,8 @@ Only tested:
 - What `find`, `browse` and `scattered` print, and the survey's counts and flags, against a model
   (src/shelf_model.tests). The shelves and staff commands are generated, with nested names, callers
   and up to three levels of `--by`. The model takes the inferred kinds from the survey.
-- That labels survive crashes and simultaneous edits.
+- That labels survive crashes and simultaneous edits. A save from outside the file's group, by an
+  access list, is tried with simultaneous edits and a failing disk, but not with crashes.
 - The labels file's group and mode, on a simulated disk and a real one. No test uses a second real
   account, so the tests look at the permissions that a colleague would meet. Access lists are tried
   only on a real disk, which needs root, Python and `strace`, and is skipped without the first or last.

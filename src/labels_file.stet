@@ -1,10 +1,13 @@
 // Saves staff's labels at the top of the shelf, where everyone who uses it shares them.
+part regrouping
+
 import backoff { Backoff }
 import file_changes { SaveOptions }
 import file_details
 import io
 import json { Json }
-import system { Disk, FsError, OpenFile }
+import system { Disk, FileId, FsError, OpenFile }
+import tasks
 import unix { FileControl, FileInfo, Metadata }
 import ./access_lists { AccessList }
 import ./labels { Labels, Role }
@@ -35,6 +38,8 @@ pub data Damaged { reason: Text }
 pub Damaged is Shown {
   fn text(self) -> Text { ".shelf-labels.json is damaged: {@reason}" }
 }
+
+const file_name = ".shelf-labels.json"
 
 fn path_on(shelf: Path) -> Path { "{shelf}/.shelf-labels.json" }
 
@@ -90,14 +95,20 @@ fn try_change<E>(shelf: Path, edit_labels: fn(edit Labels) fails E) -> Changed {
     if create(path, encode(staff)) is some(is_shared) { return Changed { staff, is_shared } }
   }
 
+  regrouped = update_in_own_group(path, contents => revise(edit staff, contents, edit_labels))
+  if regrouped is some(is_shared) { return Changed { staff, is_shared } }
   io.update(path, contents => {
     // Only `create` may make the file. It's missing if it was just removed, or its maker gave up.
-    staff = decode(contents else fail io.error(path, :changed))
-    edit_labels(edit staff)
-    encode(staff)
+    revise(edit staff, contents else fail io.error(path, :changed), edit_labels)
   })
 
   Changed { staff, is_shared: true }
+}
+
+fn revise<E>(edit staff: Labels, contents: [u8], edit_labels: fn(edit Labels) fails E) -> List<u8> {
+  staff = decode(contents)
+  edit_labels(edit staff)
+  encode(staff)
 }
 
 // Makes the labels file and returns what `share` does, or none if another run got there first. It's

@@ -43,10 +43,15 @@ claim never uses files except [
   FileControl.chown_in,
   FileControl.chmod_in,
   Disk.write_at,
+  labels_file.update_in_own_group,
 ]
 
 claim before io.read(path) { last labels_file.locate returned located and path == located }
 claim before io.update(path) { last labels_file.locate returned located and path == located }
+
+claim before labels_file.update_in_own_group(path) {
+  last labels_file.locate returned located and path == located
+}
 
 claim before file_details.with_parent(path) {
   last labels_file.locate returned located and path == located
@@ -129,6 +134,7 @@ fn run(top: Path, top_name: Str, command: Command, edit problems: List<Text>) {
       and file_changes.with_uncommitted_file_in never called
       and file_changes.PendingFile.commit never called
       and Disk.write_at never called
+      and labels_file.update_in_own_group never called
   }
 
   match command {

@@ -175,6 +175,7 @@ save("failing")
 before = os.stat(labels_on("failing")).st_ino
 for call in "faccessat2:error=EACCES", "fsetxattr:error=EIO", "pwrite64:error=ENOSPC", "fsync:error=EIO":
     assert run("failing", OUTSIDER + [call], "label", "tỉnh", "Vinh").returncode == 2, call
+    assert os.listdir("failing") == [".shelf-labels.json"], call
 assert run("failing", OUTSIDER, "within", "Vinh", "Vinh").returncode == 2
 assert os.listdir("failing") == [".shelf-labels.json"]
 assert os.stat(labels_on("failing")).st_ino == before

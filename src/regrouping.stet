@@ -1,0 +1,75 @@
+// Saves for someone whom the labels file's access list lets write, but who isn't in its group.
+// `io.update` denies them, since the file that replaces it can't have that group.
+part of labels_file
+
+// Replaces the file with one of the saver's own group, and fits the list to that. Returns whether
+// the fit is exact, or none if this is a save for `io.update`.
+fn update_in_own_group<E>(path: Path, revised: fn([u8]) -> List<u8> fails E) -> Bool? {
+  // It opens only that file, and drafts only one of its name.
+  claim before io.open(opened) { opened == path }
+  claim before Disk.draft_in_turn(_, name) { name == ".shelf-labels.json".bytes }
+  claim never uses files except [
+    file_details.metadata,
+    file_details.metadata_of,
+    file_details.with_parent,
+    io.open,
+    io.read,
+    io.Folder.sync,
+    FileInfo.get_attribute,
+    FileInfo.stat_of,
+    FileControl.check_write_access_in,
+    FileControl.chown_in,
+    FileControl.set_attribute,
+    Disk.draft_in_turn,
+    Disk.write_at,
+    Disk.sync,
+    Disk.publish,
+    Disk.unlink,
+  ]
+
+  if file_details.metadata(path, follow: false)?.kind != :file { return none }
+  if FileInfo.get_attribute(io.open(path).handle, own_list) is not :ok(_) { return none }
+  file_details.with_parent(path, (top, _) => {
+    draft = take_turn(top)
+    _removal = Removal { draft: draft.id() }
+    file = io.open(path)
+    group = file_details.metadata_of(file).group
+    made = try_group(draft, group)
+    if made.group == group { return none }
+    if FileControl.check_write_access_in(top.handle, file_name, true) is not :done {
+      fail FsError.denied
+    }
+
+    var list = read_list(file.handle, own_list, group) else fail FsError.changed
+    is_exact = list.add_group(made.group)
+    if FileControl.set_attribute(draft, own_list, list.encode(made.group)) is :failed(reason) {
+      fail reason
+    }
+
+    draft.write_at(0, revised(io.read(path)))
+
+    // `draft.sync()` might leave out the list.
+    if Disk.sync(draft, true) is :failed(reason) { fail reason }
+    match Disk.publish(draft, true, true) {
+      :done => top.sync()
+      :failed(reason) => fail reason
+      else => fail FsError.other
+    }
+
+    some(is_exact)
+  })
+}
+
+// Removes the draft however the save ends, unless it has been published.
+unique type Removal { draft: FileId } cleanup Disk.unlink(draft)
+
+// Waits for other saves, as `io.update` does, and returns a private draft of the labels file.
+fn take_turn(top: io.Folder) -> OpenFile {
+  loop {
+    match Disk.draft_in_turn(top.handle, file_name, :any_file, 0o600) {
+      :ok(draft) => return draft
+      :failed(:busy) => if tasks.sleep(10ms) is not :woke { fail FsError.canceled }
+      :failed(reason) => fail reason
+    }
+  }
+}

@@ -1864,3 +1864,34 @@ test "a district's caller gets a two-province folder, though both are in the cou
       """
   })
 }
+
+test "each label with no folder is listed, with the folders that look like it" with scenarios {
+  with_shelf(["Xã 1/a.txt", "Xa 2/b.txt", "Xa-2/c.txt"], () => {
+    write_labels([
+      `{"name": "Xa 2", "ignored": true}`,
+      `{"name": "Xa-2", "ignored": true}`,
+      `{"name": "Xã 1", "kind": "xã"}`,
+      `{"name": "Xã 2", "kind": "xã"}`,
+      `{"name": "Xã 3", "kind": "xã"}`,
+    ])
+
+    expect output("survey") == """
+      3 documents in 3 folders
+
+      xã
+        Xã 1  1  staff label
+
+      Ignored
+        Xa 2  1
+        Xa-2  1
+
+      Spelled alike, and kept apart unless you join them
+        Xa 2, Xa-2
+
+      Staff labels that match nothing
+        no folder is named Xã 2. Did you mean Xa 2 or Xa-2?
+        no folder is named Xã 3
+
+      """
+  })
+}

@@ -19,6 +19,10 @@ pub fn no_such_name(shelf: Catalog, spelling: Str, meant: [Id] = []) -> Text {
   wanted = skeleton(spelling)
   var alike = shelf.spellings.values().filter(other => skeleton(other) == wanted)
   for name in meant { alike.push_unique(shelf.spelling_of(name)) }
+  suggest(spelling, alike)
+}
+
+fn suggest(spelling: Str, alike: [Text]) -> Text {
   if alike.is_empty() { return "no folder is named {spelling}" }
   "no folder is named {spelling}. Did you mean {alike.sorted().join(" or ")}?"
 }
@@ -29,5 +33,10 @@ pub fn unused_labels(shelf: Catalog) -> List<Text> {
   var given = Set.of(shelf.staff.roles.keys())
   for (inner, outer) in shelf.staff.within { given.extend([inner, outer]) }
   unused = given.keys().filter(name => not shelf.spellings.has(shelf.staff.label_of(name)))
-  unused.map(name => no_such_name(shelf, shelf.staff.spelling_of(name)))
+  if unused.is_empty() { return [] }
+  alike = shelf.spellings.values().group_by(spelling => skeleton(spelling))
+  unused.map(name => {
+    spelling = shelf.staff.spelling_of(name)
+    suggest(spelling, alike.get(skeleton(spelling)) else [])
+  })
 }

@@ -43,20 +43,21 @@ pub fn survey(shelf: Catalog) -> Report {
 }
 
 fn rows(shelf: Catalog, counts: Map<Id, Int>, labels: [Id]) -> List<List<Text>> {
-  labels.map(label => [shelf.spellings[label], "{counts[label]}", remarks(shelf, label).join("; ")])
+  joined = shelf.staff.joins.keys().group_by(name => shelf.staff.label_of(name))
+  labels.map(label => {
+    said = remarks(shelf, label, joined.get(label) else [])
+    [shelf.spellings[label], "{counts[label]}", said.join("; ")]
+  })
 }
 
-fn remarks(shelf: Catalog, label: Id) -> List<Text> {
+fn remarks(shelf: Catalog, label: Id, joined: [Id]) -> List<Text> {
   reason: List<Text> = match shelf.standing(label) {
     :labelled(_) => ["staff label"]
     :inferred(guess) => ["inferred: {guess.clue.wording} {shelf.spellings[guess.witness]}"]
     :ignored | :unplaced => []
   }
 
-  included = shelf.staff.joins.filter_map((joined, target) => {
-    if target == label { joined_remark(shelf.staff, joined) } else { none }
-  })
-
+  included = joined.map(name => joined_remark(shelf.staff, name))
   outers = shelf.spelled(shelf.sorted(shelf.nesting.directly_around(label)))
   reason + included + if outers.is_empty() { [] } else { ["within {outers.join(", ")}"] }
 }

@@ -23,14 +23,15 @@
 13. In a search, a name typed without its accents gives the same answer as the name typed in full,
     unless that would break rule 2.
 14. Searching never changes the saved labels.
-15. A search for a name typed without accents names each other label on the shelf with those letters.
+15. A search for a name typed without accents names each other label on the shelf with those
+    letters.
 16. Someone whom the top folder's access list lets only read can't write a new labels file.
 
 ## Other rules
 - A document is a regular file or a symbolic link. A link is listed where it's filed, marked in
   `browse`, and never followed, even to a folder. The shelf itself may be a link.
 - Pipes, sockets, devices and anything whose name starts with a dot are left out.
-- A shelf that's itself renamed during a search counts as missing, unless its labels were read first.
+- A shelf that's itself renamed during a search, before its labels are read, counts as missing.
 - Only folder names are labels. File names aren't. Empty folders count as evidence.
 - One folder name is one label, even `Hà Nội - Huế`.
 - Case, and spaces at the ends, don't tell names apart.

@@ -130,8 +130,9 @@ An older build can't read a labels file that has a `within`, so upgrade everyone
 ## Sharing a shelf
 
 A new .shelf-labels.json gets the top folder's group, and its read and write permissions, whatever
-your umask. So 2775 and 775 give 664, 770 gives 660, and 700 gives 600. If you can't give it that
-group, your label is still saved, and the file's group gets only what everyone else does.
+your umask. So with no access list, 2775 and 775 give 664, 770 gives 660, and 700 gives 600. If you
+can't give it that group, your label is still saved, and the file's group gets only what everyone
+else does.
 
 A labels file that's already there keeps its group and permissions, as does one that a link leads
 to. To share an older one, have its owner run these, with 660 if outsiders shouldn't read it:
@@ -144,11 +145,12 @@ read and write as the folder's does, and names the folder's owner. Entries that 
 inherit don't count. If that can't be arranged, your label is still saved, nobody else gets more
 than the folder gives them, and you're warned that colleagues may be shut out.
 
-Anyone whom the file's list lets write can save. If they aren't in the file's group, it takes theirs,
-and the old group keeps its rights by name. That doesn't work through a link.
+Anyone whom the file's list lets write can save. If they aren't in the file's group, it takes
+theirs, and the old group keeps its rights by name. That doesn't work through a link.
 
-To let colleagues in, or to mend an older file or follow a change to the folder's list, see who's on it
-with `getfacl advice`. Then have the file's owner give them the same, and not use the `chmod` above:
+To let colleagues in, see who's on the list with `getfacl advice`, and have the file's owner give
+them the same rights, in place of the `chmod` above. Do that too for an older file, or after
+changing the folder's list:
 
     setfacl --set u::rw,g::-,o::-,u:lan:rw,g:staff:rw,g:readers:r advice/.shelf-labels.json
 
@@ -222,7 +224,8 @@ Proved about searches:
   and comparing the letters are only tested.
 - **A search misses no look-alike.** For a name without accents, it picks out just the names with
   those letters that have another label and are on the shelf, or after `--for`, have a kind.
-  Printing the warnings is only tested, as are those on kinds and those of commands that save.
+  Comparing the letters and printing the warnings are only tested, as are the warnings on kinds and
+  those of commands that save.
 - **Narrowing is exact.** It keeps just the folders that are under all the chosen labels, once each,
   in either order of choosing, however long the chain of `within`. `find` lists all their documents,
   and nothing more.
@@ -245,10 +248,10 @@ Proved about the whole program, trusting Stet's file library:
 - **Advice files are left alone.** The program lists folders and looks at names, and the only file
   that it reads is the labels file. It replaces only a file of that name, and sets permissions only
   on a file that it has open. That it creates or replaces no other file, and sets no other's
-  permissions, is tested, and checked at run time. The proof doesn't cover where the name .shelf-labels.json leads. A symbolic link that ends
-  on the shelf is refused at run time, just before each use. A hard link, a link to an outside file
-  and a link that's swapped in after that check are followed, and the file they lead to counts as
-  labels.
+  permissions, is tested, and checked at run time. The proof doesn't cover where the name
+  .shelf-labels.json leads. A symbolic link that ends on the shelf is refused at run time, just
+  before each use. A hard link, a link to an outside file and a link that's swapped in after that
+  check are followed, and the file they lead to counts as labels.
 
 Checked at run time:
 - It can read only the shelf and the labels file, and write only the labels file.
@@ -267,9 +270,9 @@ Only tested:
   access list, is tried with simultaneous edits and a failing disk, but not with crashes.
 - The labels file's group and mode, on a simulated disk and a real one. No test uses a second real
   account, so the tests look at the permissions that a colleague would meet. Access lists are tried
-  only on a real disk, which needs root, Python and `strace`, and is skipped without the first or last.
+  only on a real disk, by a Python script that's skipped without root or `strace`.
 - Each query with a folder that can't be read, and `survey` and `find` with each disk call failing.
-- `survey` and `find` with generated moves before each of their disk calls, and `find` while a
-  folder keeps moving or labels keep being saved, on a simulated disk and a real one.
+- `survey` and `find` with generated moves before each of their disk calls. `find` is also tried on
+  a real disk, while a folder keeps moving or labels keep being saved.
 - That the built program opens no advice file, by tracing each command. This needs `strace`, and is
   skipped without it.

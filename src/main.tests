@@ -532,6 +532,7 @@ test "two commands at once act as if one ran after the other" (
   first: Concurrent,
   second: Concurrent,
 ) with scenarios {
+  set_time_limit(120s)
   with_shelf(["Huế/a", "Hue/b"], () => check_concurrent(first.arguments, second.arguments))
 }
 

@@ -36,7 +36,8 @@ pub fn teach(shelf: Path, change: Change, spellings: [Text]) -> Report {
   out
 }
 
-const not_shared = "colleagues may be shut out of .shelf-labels.json, which couldn't be given the whole access list. See \"Sharing a shelf\" in the README"
+const not_shared = "colleagues may be shut out of .shelf-labels.json, which couldn't be given "
+  + "the whole access list. See \"Sharing a shelf\" in the README"
 
 // Saving would refuse this join too. But nested names often differ in kind, and then the advice to
 // unlabel one would come first, and be no help.

@@ -106,9 +106,12 @@ def shuts_anyone_out(shelf):
 
 
 def random_list(draw):
-    named = [f"u:{ME}", f"u:{OWNER}", f"u:{LAN}", "g:", f"g:{MY_GROUP}", f"g:{OFFICE}", f"g:{STAFF}"]
-    keys = ["u:"] + [key for key in named if key == "g:" or draw.random() < 0.5] + ["m:", "o:"]
-    return ",".join(f"{key}:{draw.choice(['---', 'r-x', 'r-x', 'rwx', 'rwx', '-wx'])}" for key in keys)
+    def some(letter, ids):
+        return [f"{letter}:"] + [f"{letter}:{name}" for name in ids if draw.random() < 0.5]
+
+    keys = some("u", (ME, OWNER, LAN)) + some("g", (MY_GROUP, OFFICE, STAFF)) + ["m:", "o:"]
+    choices = ["---", "r-x", "r-x", "rwx", "rwx", "-wx"]
+    return ",".join(f"{key}:{draw.choice(choices)}" for key in keys)
 
 
 try:
@@ -173,7 +176,8 @@ assert len(saved_names("busy")) == 1 + 4 * len(names) and not shuts_anyone_out("
 make_shelf("failing", 0o750, access=WITH_LAN)
 save("failing")
 before = os.stat(labels_on("failing")).st_ino
-for call in "faccessat2:error=EACCES", "fsetxattr:error=EIO", "pwrite64:error=ENOSPC", "fsync:error=EIO":
+failures = "faccessat2:error=EACCES fsetxattr:error=EIO pwrite64:error=ENOSPC fsync:error=EIO"
+for call in failures.split():
     assert run("failing", OUTSIDER + [call], "label", "tỉnh", "Vinh").returncode == 2, call
     assert os.listdir("failing") == [".shelf-labels.json"], call
 assert run("failing", OUTSIDER, "within", "Vinh", "Vinh").returncode == 2

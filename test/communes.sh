@@ -4,7 +4,8 @@ set -eu
 
 # Checks that the survey is quick, and has this many lines that match.
 expect_survey() {
-  timeout 30 "$PROGRAM" s survey > survey || { echo "the survey of '$2' failed or was slow"; exit 1; }
+  timeout 30 "$PROGRAM" s survey > survey ||
+    { echo "the survey of '$2' failed or was slow"; exit 1; }
   [ "$(grep -c "$2" survey)" -eq "$1" ] || { echo "expected $1 lines with '$2'"; exit 1; }
 }
 

@@ -8,29 +8,15 @@ import unicode
 import server/scenarios {
   CommandResult, check_all_or_nothing, check_concurrent, read_file, run_command, write_file,
 }
+import ./end_to_end/harness {
+  cells, labels_path, left_out, make_link, output, saved_labels, survey_rows, with_shelf,
+  write_labels,
+}
+import ./end_to_end/sample_shelves {
+  with_districts, with_hotline, with_merged_provinces, with_regions,
+}
 import ./shelf_model { Shelf }
 import ./staff_model { Staff }
-
-fn with_shelf(paths: [Str], scene: fn()) {
-  scenarios.run(main, autostart: false, () => {
-    for path in paths { write_file("s/{path}", "advice") }
-    scene()
-  })
-}
-
-// Runs a command that has to succeed with just these warnings, and returns what it printed.
-fn output(command: Str, warnings: Str = "") -> Text {
-  ran = run_command("s {command}")
-  expect (ran.exit_code, ran.stderr) == (0, warnings)
-  ran.stdout
-}
-
-// Returns what a command says of each look-alike that it leaves out.
-fn left_out(typed: Str, others: [Text]) -> Text {
-  others
-    .map(other => "shelf: {typed} doesn't include {other}, which has the same letters\n")
-    .join("")
-}
 
 test "names narrow in any order, however the folders are nested" with scenarios {
   with_shelf(["Huế/Thuế/a", "Thuế/2023/Huế/b", "Huế/Đất đai/c", "Thuế/d", "e"], () => {
@@ -123,7 +109,7 @@ test "a name that's only in the part that can't be read exits with 3, and not 1"
 
 test "a shelf or a labels file that can't be read isn't taken to be empty" with scenarios {
   with_hotline([], () => {
-    denied = each("s", "s/.shelf-labels.json")
+    denied: Text = each("s", "{labels_path}")
     scenarios.main_host().edit_disk(disk => disk.denied = [denied])
     ran = run_command(each("s survey", "s find", "s ignore Huế"))
     expect ran.exit_code == 2 and ran.stdout == "" and ran.stderr.contains("access is denied")
@@ -174,14 +160,14 @@ test "a join that would override a staff label saves nothing" with scenarios {
   with_shelf(["Huế/a"], () => {
     _ = output("label tỉnh Huế")
     _ = output("ignore Huệ")
-    before = read_file("s/.shelf-labels.json")
+    before = saved_labels()
     expect run_command("s join Huế Hue Huệ") == CommandResult {
       exit_code: 2,
       stderr: "shelf: can't join Huế and Huệ: one is labelled tỉnh and the other is ignored. "
         + "Unlabel one first\n",
     }
 
-    expect read_file("s/.shelf-labels.json") == before
+    expect saved_labels() == before
     expect output("unlabel Huệ") == "Huệ: unlabelled\n"
     expect output("join Huế Huệ").contains("listed under Huế")
   })
@@ -191,18 +177,14 @@ test "a damaged labels file is reported and left as it is" with scenarios {
   with_shelf([".shelf-labels.json"], () => {
     ran = run_command(each("s find", "s label tỉnh Huế"))
     expect ran.exit_code == 2 and ran.stderr.contains(".shelf-labels.json is damaged")
-    expect read_file("s/.shelf-labels.json") == "advice"
+    expect saved_labels() == "advice"
   })
-}
-
-fn make_link(target: Path, at: Path) {
-  scenarios.main_host().run_function(() => file_details.make_symlink(target, at))
 }
 
 test "a labels file that links to an advice file isn't followed" with scenarios {
   with_shelf([], () => {
     write_file("s/Huế/list.json", `{"names": []}`)
-    make_link("Huế/list.json", "s/.shelf-labels.json")
+    make_link("Huế/list.json", labels_path)
     expect run_command(each("s survey", "s label tỉnh Huế")) == CommandResult {
       exit_code: 2,
       stderr: "shelf: .shelf-labels.json is damaged: it's a link to another file on the shelf\n",
@@ -214,7 +196,7 @@ test "a labels file that links to an advice file isn't followed" with scenarios 
 
 test "a labels file that links to nothing isn't taken to be empty" with scenarios {
   with_shelf(["Huế/a"], () => {
-    make_link("gone", "s/.shelf-labels.json")
+    make_link("gone", labels_path)
     expect run_command(each("s survey", "s label tỉnh Huế")) == CommandResult {
       exit_code: 2,
       stderr: "shelf: .shelf-labels.json is damaged: it isn't a file, or a link to one\n",
@@ -226,25 +208,25 @@ test "a labels file that links to nothing isn't taken to be empty" with scenario
 
 test "hand-edited joins that would override a label stop every command" with scenarios {
   with_shelf(["Huế/a"], () => {
-    cycle = `{"names": [{"name": "Huế", "kind": "tỉnh", "joined_to": "Huệ"},`
-      + `{"name": "Huệ", "ignored": true, "joined_to": "Huế"}]}`
-    write_file("s/.shelf-labels.json", cycle)
+    write_labels([
+      `{"name": "Huế", "kind": "tỉnh", "joined_to": "Huệ"}`,
+      `{"name": "Huệ", "ignored": true, "joined_to": "Huế"}`,
+    ])
+
+    cycle = saved_labels()
     expect run_command(each("s survey", "s label năm 2023")) == CommandResult {
       exit_code: 2,
       stderr: "shelf: .shelf-labels.json is damaged: "
         + "joining Huế to Huệ would override a staff label\n",
     }
 
-    expect read_file("s/.shelf-labels.json") == cycle
+    expect saved_labels() == cycle
   })
 }
 
 test "inference can't override the label of a name that's joined by hand" with scenarios {
   with_shelf(["Hue/a", "2023/b"], () => {
-    write_file(
-      "s/.shelf-labels.json",
-      `{"names": [{"name": "Hue", "kind": "tỉnh", "joined_to": "Huế"}, {"name": "Huế"}]}`,
-    )
+    write_labels([`{"name": "Hue", "kind": "tỉnh", "joined_to": "Huế"}`, `{"name": "Huế"}`])
 
     _ = output("label năm 2023")
     expect output("survey").ends_with("tỉnh\n  Huế  1  staff label; includes Hue\n")
@@ -253,11 +235,10 @@ test "inference can't override the label of a name that's joined by hand" with s
 
 test "the survey shows a joined name's own label while another one counts" with scenarios {
   with_shelf(["Huế/a"], () => {
-    write_file(
-      "s/.shelf-labels.json",
-      `{"names": [{"name": "Hue", "kind": "tỉnh", "joined_to": "Huế"},`
-        + `{"name": "Huế", "ignored": true}]}`,
-    )
+    write_labels([
+      `{"name": "Hue", "kind": "tỉnh", "joined_to": "Huế"}`,
+      `{"name": "Huế", "ignored": true}`,
+    ])
 
     expect output("survey").ends_with("  Huế  1  includes Hue (labelled tỉnh if it's split off)\n")
     expect output("split Hue", left_out("Hue", ["Huế"])) == "Hue: labelled tỉnh\n"
@@ -266,10 +247,7 @@ test "the survey shows a joined name's own label while another one counts" with 
 
 test "splitting a mistaken join puts the survey back as it was" with scenarios {
   with_shelf(["Hà Nội/Đất đai/a", "Hà Nội/Thuế/b", "Huế/Đất đai/c", "Huế/Thuế/d"], () => {
-    write_file(
-      "s/.shelf-labels.json",
-      `{"names": [{"name": "Huế", "kind": "tỉnh"}, {"name": "Đất đai", "kind": "chủ đề"}]}`,
-    )
+    write_labels([`{"name": "Huế", "kind": "tỉnh"}`, `{"name": "Đất đai", "kind": "chủ đề"}`])
 
     expect output("join Thuế Huế") == "Thuế: labelled tỉnh\nHuế: labelled tỉnh, listed under Thuế\n"
     expect output("split Huế") == "Huế: labelled tỉnh\n"
@@ -290,11 +268,10 @@ test "splitting a mistaken join puts the survey back as it was" with scenarios {
 
 test "a borrowed label lasts until the last name with its own is split off" with scenarios {
   with_shelf(["Huế/a", "Huê/b"], () => {
-    write_file(
-      "s/.shelf-labels.json",
-      `{"names": [{"name": "Hue", "kind": "tỉnh", "joined_to": "Huế"},`
-        + `{"name": "Huê", "kind": "tỉnh", "joined_to": "Huế"}]}`,
-    )
+    write_labels([
+      `{"name": "Hue", "kind": "tỉnh", "joined_to": "Huế"}`,
+      `{"name": "Huê", "kind": "tỉnh", "joined_to": "Huế"}`,
+    ])
 
     expect output("split Hue", left_out("Hue", ["Huê (listed under Huế)", "Huế"]))
       == "Hue: labelled tỉnh\n"
@@ -315,10 +292,7 @@ test "a borrowed label lasts until the last name with its own is split off" with
 
 test "ignoring a joined name only lends that to the name that it's under" with scenarios {
   with_shelf(["Cũ/a", "Cu/b"], () => {
-    write_file(
-      "s/.shelf-labels.json",
-      `{"names": [{"name": "Cu", "joined_to": "Cũ"}, {"name": "Cũ"}]}`,
-    )
+    write_labels([`{"name": "Cu", "joined_to": "Cũ"}`, `{"name": "Cũ"}`])
 
     expect output("ignore Cu") == "Cu: ignored, listed under Cũ\n"
     expect output("split Cu Cũ") == "Cu: ignored\nCũ: unlabelled\n"
@@ -327,11 +301,10 @@ test "ignoring a joined name only lends that to the name that it's under" with s
 
 test "each label in an older file is its name's own" with scenarios {
   with_shelf(["Hà Nội/a", "Ha Noi/b"], () => {
-    write_file(
-      "s/.shelf-labels.json",
-      `{"names": [{"name":"Ha Noi","kind":"tỉnh","ignored":false,"joined_to":"Hà Nội"},`
-        + `{"name":"Hà Nội","kind":"tỉnh","ignored":false}]}`,
-    )
+    write_labels([
+      `{"name":"Ha Noi","kind":"tỉnh","ignored":false,"joined_to":"Hà Nội"}`,
+      `{"name":"Hà Nội","kind":"tỉnh","ignored":false}`,
+    ])
 
     expect output("split 'Ha Noi' 'Hà Nội'", left_out("Ha Noi", ["Hà Nội"]))
       == "Ha Noi: labelled tỉnh\nHà Nội: labelled tỉnh\n"
@@ -350,7 +323,7 @@ test "the labels file accepts the same names and kinds as the commands do" with 
   (command, entry) = each(pairs)
   with_shelf(["Huế/a"], () => {
     typed = run_command("s {command.replace("?", text)}")
-    write_file("s/.shelf-labels.json", "\{\"names\": [{entry.replace("?", text)}]}")
+    write_labels([entry.replace("?", text)])
     expect run_command("s survey").exit_code == typed.exit_code
   })
 }
@@ -358,11 +331,10 @@ test "the labels file accepts the same names and kinds as the commands do" with 
 test "a name that no folder could have is refused" with scenarios {
   with_shelf(["a"], () => {
     expect run_command(each("s label tỉnh a/b", "s label ' ' a", "s label tỉnh")).exit_code == 2
-    expect read_file("s/.shelf-labels.json") is none
+    expect saved_labels() is none
   })
 }
 
-const labels_path: Path = "s/.shelf-labels.json"
 const staff_group = 50
 
 data Access { mode: Int, group: Int }
@@ -508,7 +480,7 @@ test "whatever fails, the first save is whole or leaves no labels" with scenario
 test "a save outlasts the moment in which a colleague's save shuts it out" with scenarios {
   with_shelf(["Huế/a"], () => {
     if each(false, true) { _ = output("label năm 2023") }
-    scenarios.main_host().edit_disk(disk => disk.denied = ["s/.shelf-labels.json"])
+    scenarios.main_host().edit_disk(disk => disk.denied = ["{labels_path}"])
     saver = scenarios.start_command("s label tỉnh Huế")
     scenarios.wait(each(20ms, 200ms))
     scenarios.main_host().edit_disk(disk => disk.denied = [])
@@ -540,27 +512,6 @@ test "whatever fails, the labels are the old ones or the new ones" with scenario
   with_shelf(["Huế/a", "Hue/b", "Huệ/c"], () => {
     _ = output("label tỉnh Huế")
     check_all_or_nothing("s join Huế Hue Huệ", reads: ["s find Huế"])
-  })
-}
-
-// One volunteer starts with the province, one with the year and one with the topic.
-const hotline: List<Str> = [
-  "Hà Nội/Đất đai/sổ đỏ",
-  "Hà Nội/Lao động/sa thải",
-  "Huế/Đất đai/thu hồi",
-  "2023/Hà Nội/Hôn nhân/ly hôn",
-  "2024/Hue\u{302}\u{301}/Đất đai/bồi thường",
-  "Đất đai/Hà Nội/2024/tranh chấp",
-  "Đất đai/Cần Thơ/2023/giá đất",
-]
-
-fn with_hotline(more: [Str], scene: fn()) {
-  with_shelf(hotline + more, () => {
-    for example in ["tỉnh 'Hà Nội'", "'chủ đề' 'Đất đai'", "năm 2023"] {
-      _ = output("label {example}")
-    }
-
-    scene()
   })
 }
 
@@ -852,28 +803,14 @@ type StaffCommands = List<staff_model.Command> where it.size <= 10
 // Runs the command on both the program and the model, and compares what they say.
 fn run_both(edit staff: Staff, command: staff_model.Command) {
   staff = staff.after(command) catch refusal {
-    saved = read_file("s/.shelf-labels.json")
+    saved = saved_labels()
     ran = run_command("s {command.line()}")
     expect ran.exit_code == 2 and ran.stdout == "" and ran.stderr.contains(refusal.wording)
-    expect read_file("s/.shelf-labels.json") == saved
+    expect saved_labels() == saved
     return
   }
 
   expect output(command.line(), staff.warnings_after(command)) == staff.reply(command)
-}
-
-// Returns the survey's rows, each as its heading and then its cells.
-fn survey_rows() -> List<List<Text>> {
-  var heading = "", rows = List<List<Text>>()
-  for line in output("survey").lines() {
-    if line.starts_with(" ") { rows.push([heading] + cells(line)) } else { heading = line }
-  }
-
-  rows
-}
-
-fn cells(line: Str) -> List<Text> {
-  line.split_text("  ").filter(cell => not cell.is_blank()).map(cell => copy cell.trim())
 }
 
 fn check_staff_commands(commands: [staff_model.Command]) {
@@ -1154,7 +1091,7 @@ test "what a name lies within is saved in its entry until it's detached" with sc
     expect output("within 'Nội thành' 'Ba Đình'") == "Ba Đình: within Nội thành\n"
     expect output("detach 'Cầu Giấy' 'Hà Nội'") == "Cầu Giấy: detached\nHà Nội: detached\n"
     entry = `{"name":"Ba Đình","ignored":false,"within":["Hà Nội","Nội thành"]}`
-    expect read_file("s/.shelf-labels.json") == "\{\"names\": [\n  {entry}\n]}\n"
+    expect saved_labels() == "\{\"names\": [\n  {entry}\n]}\n"
   })
 }
 
@@ -1162,19 +1099,19 @@ test "a command that would put a label within itself saves nothing" with scenari
   with_shelf(["a/x"], () => {
     expect run_command("s within a b A")
       == CommandResult { exit_code: 2, stderr: "shelf: a would lie within itself\n" }
-    expect read_file("s/.shelf-labels.json") is none
+    expect saved_labels() is none
 
     for command in ["within a b", "within b c", "join c d", "label tỉnh a", "label quận c"] {
       _ = output(command)
     }
 
-    saved = read_file("s/.shelf-labels.json")
+    saved = saved_labels()
     ran = run_command(
       "s {each("within c e a", "within d c", "join a b", "join e d b", "join a c", "join c e a")}"
     )
 
     expect ran.exit_code == 2 and ran.stdout == "" and ran.stderr.contains("within itself")
-    expect read_file("s/.shelf-labels.json") == saved
+    expect saved_labels() == saved
   })
 }
 
@@ -1186,31 +1123,12 @@ test "a labels file with a loop is damaged" with scenarios {
   )
 
   with_shelf(["a/x"], () => {
-    contents = "\{\"names\": [{entries}]}"
-    write_file("s/.shelf-labels.json", contents)
+    write_labels([entries])
+    contents = saved_labels()
     ran = run_command(each("s find", "s detach a"))
     expect ran.exit_code == 2 and ran.stdout == ""
     expect ran.stderr.contains("is damaged") and ran.stderr.contains("within itself")
-    expect read_file("s/.shelf-labels.json") == contents
-  })
-}
-
-fn with_districts(scene: fn()) {
-  paths: List<Str> = [
-    "Hà Nội/Đất đai/a.txt",
-    "Đất đai/Ba Đình/b.txt",
-    "Hà Nội/Cầu Giấy/Đất đai/c.txt",
-    "Đất đai/d.txt",
-    "Huế/Đất đai/e.txt",
-    "Huế/Ba Đình/f.txt",
-  ]
-
-  with_shelf(paths, () => {
-    _ = output("label quận 'Ba Đình' 'Cầu Giấy'")
-    _ = output("label tỉnh Huế 'Hà Nội'")
-    _ = output("label 'chủ đề' 'Đất đai'")
-    _ = output("within 'Hà Nội' 'Ba Đình' 'Cầu Giấy'")
-    scene()
+    expect saved_labels() == contents
   })
 }
 
@@ -1286,34 +1204,6 @@ test "the survey flags a district that's filed under another province" with scen
         Huế/Ba Đình/  1  ! tỉnh: Huế + Hà Nội
 
       """
-  })
-}
-
-fn with_merged_provinces(scene: fn()) {
-  paths: List<Str> = [
-    "Bình Dương/a.txt",
-    "Vũng Tàu/b.txt",
-    "Binh Duong/c.txt",
-    "Hà Nội - Huế/d.txt",
-    "Hồ Chí Minh/Bình Dương/e.txt",
-    "Hồ Chí Minh/f.txt",
-    "Toàn quốc/g.txt",
-  ]
-
-  entries: List<Str> = [
-    `{"name": "Binh Duong", "joined_to": "Bình Dương", "within": ["Hồ Chí Minh"]}`,
-    `{"name": "Bình Dương", "kind": "tỉnh"}`,
-    `{"name": "Huế", "kind": "tỉnh"}`,
-    `{"name": "Hà Nội", "kind": "tỉnh"}`,
-    `{"name": "Hà Nội - Huế", "ignored": true, "within": ["Huế", "Hà Nội"]}`,
-    `{"name": "Hồ Chí Minh", "kind": "tỉnh"}`,
-    `{"name": "Toàn quốc", "ignored": true}`,
-    `{"name": "Vũng Tàu", "kind": "tỉnh", "within": ["Hồ Chí Minh"]}`,
-  ]
-
-  with_shelf(paths, () => {
-    write_file("s/.shelf-labels.json", "\{\"names\": [{entries.join(", ")}]}\n")
-    scene()
   })
 }
 
@@ -1431,33 +1321,6 @@ test "putting names within others changes no kind or guess" with scenarios {
         .filter(row => not row[0].starts_with("Flagged"))
         .map(row => [row[0], row[1], copy row[3].cut(';').0])
       == reasons
-  })
-}
-
-fn with_regions(scene: fn()) {
-  paths: List<Str> = [
-    "Hà Nội/Đất đai/a.txt",
-    "Đất đai/Ba Đình/b.txt",
-    "Cần Thơ/Đất đai/c.txt",
-    "Lao động/Sài Gòn/d.txt",
-    "Hồ Chí Minh/Đất đai/e.txt",
-    "Đất đai/f.txt",
-  ]
-
-  entries: List<Str> = [
-    `{"name": "Ba Đình", "kind": "quận", "within": ["Hà Nội"]}`,
-    `{"name": "Cần Thơ", "kind": "tỉnh"}`,
-    `{"name": "Hà Nội", "kind": "tỉnh", "within": ["Miền Bắc"]}`,
-    `{"name": "Hồ Chí Minh", "kind": "tỉnh"}`,
-    `{"name": "Lao động", "kind": "chủ đề"}`,
-    `{"name": "Sài Gòn", "joined_to": "Hồ Chí Minh"}`,
-    `{"name": "Tây Hồ", "kind": "quận", "within": ["Hà Nội"]}`,
-    `{"name": "Đất đai", "kind": "chủ đề"}`,
-  ]
-
-  with_shelf(paths, () => {
-    write_file("s/.shelf-labels.json", "\{\"names\": [{entries.join(", ")}]}\n")
-    scene()
   })
 }
 
@@ -1596,7 +1459,7 @@ test "kinds with the same letters stay apart" with scenarios {
 
 test "every search answers as it does in full, and saves nothing" with scenarios {
   with_regions(() => {
-    saved = read_file("s/.shelf-labels.json")
+    saved = saved_labels()
     search = each("find", "browse", "browse --by quan", "scattered", "find --for", "browse --for")
     for (bare, full) in [
       ("dat dai", "Đất đai"),
@@ -1607,12 +1470,8 @@ test "every search answers as it does in full, and saves nothing" with scenarios
       expect run_command("s {search} '{bare}'") == run_command("s {search} '{full}'")
     }
 
-    expect read_file("s/.shelf-labels.json") == saved
+    expect saved_labels() == saved
   })
-}
-
-fn write_labels(entries: [Str]) {
-  write_file("s/.shelf-labels.json", "\{\"names\": [{entries.join(", ")}]}\n")
 }
 
 test "a stray folder or a slip without accents doesn't hide guidance in silence" with scenarios {

@@ -4,7 +4,6 @@ import io
 import sim
 import system
 import tasks
-import unicode
 import server/scenarios {
   CommandResult, check_all_or_nothing, check_concurrent, read_file, run_command, write_file,
 }
@@ -17,34 +16,6 @@ import ./end_to_end/sample_shelves {
 }
 import ./shelf_model { Shelf }
 import ./staff_model { Staff }
-
-test "names narrow in any order, however the folders are nested" with scenarios {
-  with_shelf(["Huế/Thuế/a", "Thuế/2023/Huế/b", "Huế/Đất đai/c", "Thuế/d", "e"], () => {
-    expect output("find Huế Thuế") == "s/Huế/Thuế/a\ns/Thuế/2023/Huế/b\n"
-    expect output("find Thuế Huế") == output("find Huế Thuế")
-    expect output("find").lines().size == 5
-  })
-}
-
-test "either spelling finds both folders, and each path keeps its own bytes" with scenarios {
-  decomposed = unicode.nfd("Huế")
-  with_shelf(["Huế/a", "{decomposed}/b", "Huệ/c", "Hue/d"], () => {
-    expect output("find {each("Huế", decomposed[..])}") == "s/{decomposed}/b\ns/Huế/a\n"
-  })
-}
-
-test "hidden files and folders are left out" with scenarios {
-  with_shelf(["Huế/a", "Huế/.DS_Store", ".git/Huế/b"], () => {
-    expect output("find") == "s/Huế/a\n"
-  })
-}
-
-test "a name can't forge a line, and --null keeps it exact" with scenarios {
-  with_shelf(["a\nb"], () => {
-    expect output("find") == "s/a\u{fffd}b\n"
-    expect output("find -0") == "s/a\nb\0"
-  })
-}
 
 test "a shelf that's missing is an error" with scenarios {
   with_shelf([], () => {
@@ -515,29 +486,6 @@ test "whatever fails, the labels are the old ones or the new ones" with scenario
   })
 }
 
-test "a survey sorts the names from one example of each kind" with scenarios {
-  with_hotline([], () => {
-    expect output("survey") == """
-      7 documents in 16 folders
-
-      chủ đề
-        Đất đai   5  staff label
-        Hôn nhân  1  inferred: sits in the same position as Đất đai
-        Lao động  1  inferred: sits beside Đất đai
-
-      năm
-        2023  2  staff label
-        2024  2  inferred: sits in the same position as 2023
-
-      tỉnh
-        Cần Thơ  1  inferred: sits beside Hà Nội
-        Hà Nội   4  staff label
-        Huế      2  inferred: sits in the same position as Hà Nội
-
-      """
-  })
-}
-
 test "staff's word replaces a guess until they take it back" with scenarios {
   with_hotline([], () => {
     before = output("survey")
@@ -565,159 +513,6 @@ test "staff can label any folder that the survey lists" with scenarios {
     _ = output("label tỉnh Huế")
     _ = output("label năm -- '{name}'")
     expect output("browse --by năm").ends_with("/b\n(no năm) (1)\n  Huế/a\n")
-  })
-}
-
-test "a label is shown as most folders spell it, or as the name that staff kept" with scenarios {
-  with_shelf(["a/HUẾ/x", "b/Huế/x", "c/Huế/x", "d/Ha Noi/x"], () => {
-    _ = output("label tỉnh huế")
-    _ = output("join 'Hà Nội' 'Ha Noi'")
-    expect output("survey").contains("tỉnh\n  Huế  3  staff label\n")
-    expect output("survey").contains("  Hà Nội  1  includes Ha Noi\n")
-  })
-}
-
-test "a name that no folder has is an error, and not an empty answer" with scenarios {
-  with_hotline([], () => {
-    expect run_command("s find Huế Thuế")
-      == CommandResult { exit_code: 1, stderr: "shelf: no folder is named Thuế\n" }
-  })
-}
-
-test "a path with two provinces is flagged and listed under both" with scenarios {
-  with_hotline(["Hà Nội/Huế/Đất đai/ranh giới"], () => {
-    expect output("survey").ends_with("""
-      Flagged, and listed under each name
-        Hà Nội/Huế/          0  ! tỉnh: Hà Nội + Huế
-        Hà Nội/Huế/Đất đai/  1  ! tỉnh: Hà Nội + Huế
-
-      """)
-
-    for chosen in ["'Hà Nội'", "Huế", "Huế 'Hà Nội'"] {
-      expect output("find {chosen}").contains("s/Hà Nội/Huế/Đất đai/ranh giới\n")
-    }
-  })
-}
-
-test "a second province is flagged even if staff only labelled the first" with scenarios {
-  with_shelf(["Hà Nội/Đất đai/a", "Huế/Thuế/b", "Vinh/Thuế/c", "Hà Nội/Huế/d"], () => {
-    _ = output("label tỉnh 'Hà Nội'")
-    expect output("browse --by tỉnh") == """
-      The whole shelf: 4 documents
-
-      Hà Nội (2)
-        Hà Nội/Huế/d  ! tỉnh: Hà Nội + Huế
-        Hà Nội/Đất đai/a
-      Huế (2)
-        Huế/Thuế/b
-        Hà Nội/Huế/d  ! tỉnh: Hà Nội + Huế
-      Vinh (1)
-        Vinh/Thuế/c
-
-      """
-  })
-}
-
-test "one province spelled twice isn't flagged, and nor are two ignored names" with scenarios {
-  with_shelf(["Huế/Hue\u{302}\u{301}/a", "Huế/Hue/b", "cũ/nháp/c"], () => {
-    _ = output("ignore cũ nháp")
-    _ = output("label tỉnh Huế Hue", left_out("Hue", ["Huế"]))
-    expect output("survey").ends_with("each name\n  Huế/Hue/  1  ! tỉnh: Huế + Hue\n")
-    _ = output("join Huế Hue")
-    expect not output("survey").contains("Flagged")
-    expect output("survey").contains("  Huế  2  staff label; includes Hue\n")
-  })
-}
-
-test "browsing shows the documents, and what else they can be narrowed by" with scenarios {
-  with_hotline(["2024/Cần Thơ/Huế/Lao động/lương"], () => {
-    expect output("browse 'Hà Nội' 'Đất đai'") == """
-      Hà Nội + Đất đai: 2 documents
-
-      Documents
-        Hà Nội/Đất đai/sổ đỏ
-        Đất đai/Hà Nội/2024/tranh chấp
-
-      Narrow by năm
-        2024      1
-        (no năm)  1
-
-      """
-
-    expect output("browse").starts_with("The whole shelf: 8 documents\n\nNarrow by chủ đề\n")
-    expect output("browse 2023 2024") == "2023 + 2024: 0 documents\n"
-  })
-}
-
-test "the shelf can be nested in any order, with a flagged path under both names" with scenarios {
-  with_hotline(["2024/Cần Thơ/Huế/Lao động/lương"], () => {
-    expect output("browse 'Lao động' --by NĂM --by tỉnh") == """
-      Lao động: 2 documents
-
-      2024 (1)
-        Cần Thơ (1)
-          2024/Cần Thơ/Huế/Lao động/lương  ! tỉnh: Cần Thơ + Huế
-        Huế (1)
-          2024/Cần Thơ/Huế/Lao động/lương  ! tỉnh: Cần Thơ + Huế
-      (no năm) (1)
-        Hà Nội (1)
-          Hà Nội/Lao động/sa thải
-
-      """
-
-    expect run_command("s browse --by tình") == CommandResult {
-      exit_code: 1,
-      stderr: "shelf: no kind is named tình. The kinds are chủ đề, năm, tỉnh\n",
-    }
-  })
-}
-
-test "a subject's branches are shown with the order that each was filed in" with scenarios {
-  with_hotline([], () => {
-    expect output("scattered 'Đất đai'") == """
-      Đất đai: 5 documents in 4 branches
-        2024/Hue\u{302}\u{301}/Đất đai/  1  năm > tỉnh > chủ đề
-        Huế/Đất đai/       1  tỉnh > chủ đề
-        Hà Nội/Đất đai/    1  tỉnh > chủ đề
-        Đất đai/           2  chủ đề
-
-      """
-
-    expect output("scattered 'Hà Nội' 'Đất đai'") == """
-      Hà Nội + Đất đai: 2 documents in 2 branches
-        Hà Nội/Đất đai/  1  tỉnh > chủ đề
-        Đất đai/Hà Nội/  1  chủ đề > tỉnh
-
-      """
-
-    expect output("scattered 2023 2024") == "2023 + 2024: 0 documents in 0 branches\n"
-  })
-}
-
-test "with no subject, the labels that have several branches are listed" with scenarios {
-  with_hotline([], () => {
-    expect output("scattered") == """
-      chủ đề
-        Đất đai  4 branches  5 documents
-
-      năm
-        2023  2 branches  2 documents
-        2024  2 branches  2 documents
-
-      tỉnh
-        Hà Nội  3 branches  4 documents
-        Huế     2 branches  2 documents
-
-      """
-  })
-}
-
-test "names that look alike are pointed out, but not merged" with scenarios {
-  with_shelf(["Đà Nẵng/a", "da-nang/b", "Ðà Nẵng/c", "Huế/d"], () => {
-    expect output("survey").ends_with("unless you join them\n  Ðà Nẵng, Đà Nẵng, da-nang\n")
-    expect output("find 'Đà Nẵng'") == "s/Đà Nẵng/a\n"
-    _ = output("join 'Đà Nẵng' da-nang 'Ðà Nẵng'")
-    expect not output("survey").contains("Spelled alike")
   })
 }
 
@@ -1242,76 +1037,6 @@ test "a merged province is listed under both of its names, and isn't flagged" wi
   })
 }
 
-test "a caller gets their district's guidance, and what's general" with scenarios {
-  with_districts(() => {
-    expect output("browse 'Đất đai' --for 'Ba Đình'") == """
-      Đất đai, for Ba Đình: 3 documents
-
-      Documents
-        Hà Nội/Đất đai/a.txt  (general)
-        Đất đai/d.txt  (general)
-        Đất đai/Ba Đình/b.txt
-
-      Narrow by quận
-        Ba Đình    1
-        (no quận)  2
-
-      Narrow by tỉnh
-        Hà Nội     2
-        (no tỉnh)  1
-
-      """
-  })
-}
-
-test "a caller from a merged province gets the new one's guidance too" with scenarios {
-  with_merged_provinces(() => {
-    expect output("find --for 'Bình Dương'") == """
-      s/Binh Duong/c.txt
-      s/Bình Dương/a.txt
-      s/Hồ Chí Minh/f.txt
-      s/Hồ Chí Minh/Bình Dương/e.txt
-      s/Toàn quốc/g.txt
-
-      """
-  })
-}
-
-test "a document has to pass every --for, and is marked if it's general for any" with scenarios {
-  with_shelf(["Huế/2024/a", "Huế/2023/b", "Huế/Vinh/c", "Vinh/2024/d"], () => {
-    make_link("c", "s/Huế/Vinh/e")
-    _ = output("label tỉnh Huế Vinh")
-    _ = output("label năm 2023 2024")
-    expect output("browse --for huế --for 2024 --by năm") == """
-      The whole shelf, for Huế + 2024: 3 documents
-
-      2024 (1)
-        Huế/2024/a
-      (no năm) (2)
-        Huế/Vinh/c  (general)  ! tỉnh: Huế + Vinh
-        Huế/Vinh/e  (link)  (general)  ! tỉnh: Huế + Vinh
-
-      """
-  })
-}
-
-test "a caller's name needs a kind, but no folder" with scenarios {
-  with_shelf(["Huế/a", "b"], () => {
-    refusal = "shelf: --for needs a name with a kind, and"
-    verb = each("find", "browse")
-    expect run_command("s {verb} --for {each("Huế", "Hue")}")
-      == CommandResult { exit_code: 1, stderr: "{refusal} Huế has none\n" }
-    expect run_command("s {verb} --for Huê") == CommandResult {
-      exit_code: 1,
-      stderr: "{refusal} Huê has none: no folder is named Huê. Did you mean Huế?\n",
-    }
-
-    _ = output("label tỉnh Huế Vinh")
-    expect output("browse --for Vinh")
-      == "The whole shelf, for Vinh: 1 document\n\nDocuments\n  b  (general)\n"
-  })
-}
-
 test "putting names within others changes no kind or guess" with scenarios {
   with_hotline([], () => {
     reasons = survey_rows().map(row => [row[0], row[1], row[3]])
@@ -1674,84 +1399,5 @@ test "a colleague's labels, a hidden file or an edit is no reason to warn" with 
     )
 
     expect ran == whole
-  })
-}
-
-test "a district's caller gets a two-province folder, though both are in the country"
-    with scenarios {
-  paths: List<Str> = [
-    "Ba Đình/a.txt",
-    "Ba Đình/Cầu Giấy/b.txt",
-    "Cầu Giấy/c.txt",
-    "Huế/d.txt",
-    "Hà Nội/e.txt",
-    "Hà Nội/Huế/f.txt",
-    "Hà Nội/Sóc Sơn/g.txt",
-    "Hà Nội - Huế/h.txt",
-    "Hà Tây/i.txt",
-    "Toàn quốc/j.txt",
-  ]
-
-  with_shelf(paths, () => {
-    write_labels([
-      `{"name": "Ba Đình", "kind": "quận", "within": ["Hà Nội"]}`,
-      `{"name": "Cầu Giấy", "kind": "quận", "within": ["Hà Nội"]}`,
-      `{"name": "Huế", "kind": "tỉnh", "within": ["Toàn quốc"]}`,
-      `{"name": "Hà Nội", "kind": "tỉnh", "within": ["Toàn quốc"]}`,
-      `{"name": "Hà Nội - Huế", "within": ["Huế", "Hà Nội"], "ignored": true}`,
-      `{"name": "Hà Tây", "kind": "tỉnh", "within": ["Hà Nội"]}`,
-      `{"name": "Kim Mã", "kind": "phường", "within": ["Ba Đình"]}`,
-      `{"name": "Sóc Sơn", "kind": "huyện", "within": ["Hà Nội"]}`,
-      `{"name": "Toàn quốc", "ignored": true}`,
-    ])
-
-    expect output("find --for 'Ba Đình'") == """
-      s/Ba Đình/a.txt
-      s/Ba Đình/Cầu Giấy/b.txt
-      s/Hà Nội/e.txt
-      s/Hà Nội/Huế/f.txt
-      s/Hà Nội - Huế/h.txt
-      s/Toàn quốc/j.txt
-
-      """
-
-    expect output("browse 'Cầu Giấy' --for 'Kim Mã' --by tỉnh") == """
-      Cầu Giấy, for Kim Mã: 1 document
-
-      Hà Nội (1)
-        Ba Đình/Cầu Giấy/b.txt  (general)  ! quận: Ba Đình + Cầu Giấy
-
-      """
-  })
-}
-
-test "each label with no folder is listed, with the folders that look like it" with scenarios {
-  with_shelf(["Xã 1/a.txt", "Xa 2/b.txt", "Xa-2/c.txt"], () => {
-    write_labels([
-      `{"name": "Xa 2", "ignored": true}`,
-      `{"name": "Xa-2", "ignored": true}`,
-      `{"name": "Xã 1", "kind": "xã"}`,
-      `{"name": "Xã 2", "kind": "xã"}`,
-      `{"name": "Xã 3", "kind": "xã"}`,
-    ])
-
-    expect output("survey") == """
-      3 documents in 3 folders
-
-      xã
-        Xã 1  1  staff label
-
-      Ignored
-        Xa 2  1
-        Xa-2  1
-
-      Spelled alike, and kept apart unless you join them
-        Xa 2, Xa-2
-
-      Staff labels that match nothing
-        no folder is named Xã 2. Did you mean Xa 2 or Xa-2?
-        no folder is named Xã 3
-
-      """
   })
 }

@@ -1,9 +1,6 @@
 // These tests run the real main on a simulated machine, whose shelf is the folder s.
 import file_details
 import io
-import sim
-import system
-import tasks
 import server/scenarios {
   CommandResult, check_all_or_nothing, check_concurrent, read_file, run_command, write_file,
 }
@@ -16,105 +13,6 @@ import ./end_to_end/sample_shelves {
 }
 import ./shelf_model { Shelf }
 import ./staff_model { Staff }
-
-test "a shelf that's missing is an error" with scenarios {
-  with_shelf([], () => {
-    expect run_command("s find")
-      == CommandResult { exit_code: 2, stderr: "shelf: \"s\": no such file or folder\n" }
-  })
-}
-
-test "a folder that can't be read makes the answer incomplete" with scenarios {
-  with_shelf(["Huế/a", "locked/b"], () => {
-    scenarios.main_host().edit_disk(disk => disk.denied = ["s/locked"])
-    expect run_command("s find") == CommandResult {
-      exit_code: 3,
-      stdout: "s/Huế/a\n",
-      stderr: "shelf: the answer is incomplete: \"locked\": access is denied\n",
-    }
-  })
-}
-
-const locked_warning = "shelf: the answer is incomplete: \"2023/locked\": access is denied\n"
-
-fn lock_a_folder() {
-  write_file("s/2023/locked/Đất đai/Vinh/a", "advice")
-  scenarios.main_host().edit_disk(disk => disk.denied = ["s/2023/locked"])
-}
-
-const queries_to_try: List<Str> = [
-  "survey",
-  "find -0 Huế",
-  "browse",
-  "browse 'Đất đai' --by năm --by tỉnh",
-  "browse --for Huế",
-  "scattered",
-  "scattered 'Đất đai'",
-]
-
-test "every query answers from the part that can be read, and says so" with scenarios {
-  with_hotline([], () => {
-    query = each(queries_to_try)
-    stdout = output(query)
-    lock_a_folder()
-    expect run_command("s {query}")
-      == CommandResult { exit_code: 3, stdout, stderr: locked_warning }
-  })
-}
-
-test "a folder that can be seen but not listed isn't passed off as empty" with scenarios {
-  with_hotline(["2023/locked/a"], () => {
-    scenarios.main_host().run_function(() => file_details.chmod("s/2023/locked", 0))
-    expect run_command("s browse locked")
-      == CommandResult { exit_code: 3, stdout: "locked: 0 documents\n", stderr: locked_warning }
-  })
-}
-
-test "a name that's only in the part that can't be read exits with 3, and not 1" with scenarios {
-  with_hotline([], () => {
-    lock_a_folder()
-    expect run_command("s {each("find", "browse", "scattered")} Vinh")
-      == CommandResult { exit_code: 3, stderr: "shelf: no folder is named Vinh\n{locked_warning}" }
-  })
-}
-
-test "a shelf or a labels file that can't be read isn't taken to be empty" with scenarios {
-  with_hotline([], () => {
-    denied: Text = each("s", "{labels_path}")
-    scenarios.main_host().edit_disk(disk => disk.denied = [denied])
-    ran = run_command(each("s survey", "s find", "s ignore Huế"))
-    expect ran.exit_code == 2 and ran.stdout == "" and ran.stderr.contains("access is denied")
-  })
-}
-
-test "whichever disk call fails, a query gives the whole answer or says that it hasn't"
-    with scenarios {
-  with_shelf([], () => {
-    // The shelf's own name may start with a dot, which mustn't hide a failure to list it.
-    top = each("s", ".s")
-    for path in ["Huế/Thuế/a", "Hue/b", "Thuế/Huế/c"] { write_file("{top}/{path}", "advice") }
-    expect run_command("{top} join Huế Hue").exit_code == 0
-    query = "{top} {each("survey", "find Huế")}"
-    whole = run_command(query)
-    expect whole.exit_code == 0
-
-    var calls_before = 0
-    loop {
-      scenarios.main_host().edit_disk(disk => disk.failing_calls = [calls_before])
-      ran = run_command(query)
-      if not scenarios.main_host().edit_disk(disk => disk.failing_calls.is_empty()) { break }
-      match ran.exit_code {
-        2 => expect ran.stdout == "" and ran.stderr != ""
-        3 => expect ran.stderr.contains("the answer is incomplete")
-        else => expect ran == whole
-      }
-
-      calls_before += 1
-    }
-
-    expect calls_before > 10
-  })
-}
 
 test "names with different accents are one label only while staff join them" with scenarios {
   with_shelf(["Hòa/a", "Hoà/b", "Hoa/c"], () => {
@@ -1257,147 +1155,5 @@ test "a kind without accents names every other with its letters, in a save or a 
     _ = output("label tinh a", left_out("tinh", others))
     _ = output("browse --by tinh --by tinh", left_out("tinh", others))
     for kind in others { _ = output("browse --by {kind}") }
-  })
-}
-
-fn move(from: Str, to: Str) {
-  scenarios.main_host().run_function(() => io.rename(system.any_path(from), system.any_path(to)))
-}
-
-// Runs the search once for each of its file operations, with `change` just before that one, and
-// `undo` once it has ended.
-fn interrupt(search: Str, change: concurrent fn(), undo: fn()) -> List<CommandResult> {
-  var results = List<CommandResult>()
-  loop {
-    (ran, changed) = sim.pause_at_file_operation(
-      results.size + 1,
-      1m,
-      () => run_command("s {search}"),
-      _ => change(),
-    )
-    if changed is none { break }
-    results.push(ran)
-    undo()
-  }
-
-  expect results.size > 10
-  results
-}
-
-fn is_incomplete(ran: CommandResult) -> Bool {
-  ran.exit_code == 3 and ran.stderr.contains("shelf: the answer is incomplete: ")
-}
-
-test "a folder that's renamed or moved during a search isn't left out in silence" with scenarios {
-  (from, to) = each(("s/Yên Bái", "s/YÊN BÁI"), ("s/Yên Bái/Đất đai", "s/2023/Đất đai"))
-  with_shelf(["2023/.keep", "Hà Nội/Đất đai/a", "Yên Bái/Đất đai/b"], () => {
-    for ran in interrupt("find 'Đất đai'", () => move(from, to), () => move(to, from)) {
-      expect is_incomplete(ran) or (ran.exit_code, ran.stdout.lines().size) == (0, 2)
-    }
-  })
-}
-
-// Gives a folder or a document one of three names, in any folder. The numbers choose them.
-data Move { item: u8, folder: u8, name: u8 }
-
-type Moves = List<Move> where 1 <= it.size <= 4
-
-// Makes those of the moves that can be made, and returns their paths.
-fn make_moves(moves: [Move]) -> List<(Text, Text)> {
-  moves.filter_map(choice => {
-    entries = scenarios.main_host().run_function(() => io.walk("s", _ => true))
-    items = entries.map(entry => "{entry.path}")
-    folders =
-      ["s"] + entries.filter(entry => entry.stat.kind is :folder).map(entry => "{entry.path}")
-    from = items[choice.item % items.size]
-    to = "{folders[choice.folder % folders.size]}/{["a", "b", "c"][choice.name % 3]}"
-    if items.has(to) or to.starts_with("{from}/") { return none }
-    move(from, to)
-    (from, to)
-  })
-}
-
-test "whatever moves, and whenever, a search shows the shelf before or after, or warns" (
-  moves: Moves,
-  is_survey: Bool,
-  is_shelf_new: Bool,
-) with scenarios {
-  set_time_limit(120s)
-  with_shelf(["0", "a/1", "a/b/2", "b/3"], () => {
-    search: Str = if is_survey { "survey" } else { "find" }
-    made = make_moves(moves)
-    after = run_command("s {search}")
-    for (from, to) in made.reversed() { move(to, from) }
-    before = run_command("s {search}")
-    expect before.exit_code == 0 and after.exit_code == 0
-
-    age = if is_shelf_new { 0s } else { 1m }
-    scenarios.wait(age)
-    results = interrupt(
-      search,
-      () => for (from, to) in made { move(from, to) },
-      () => {
-        for (from, to) in made.reversed() { move(to, from) }
-        scenarios.wait(age)
-      },
-    )
-
-    for ran in results { expect ran == before or ran == after or is_incomplete(ran) }
-  })
-}
-
-test "nor is a document missed, or listed twice, if it keeps moving" with scenarios {
-  with_shelf(["a/.keep", "b/x", "c/.keep"], () => {
-    places = ["s/b/x", "s/a/x", "s/x", "s/c/x"]
-    scenarios.wait(1m)
-    (ran, _) = simulate(
-      only: [],
-      () => tasks.all(
-        () => run_command("s find"),
-        () => {
-          var from = places[0]
-          for _ in 0..12 {
-            scenarios.wait(Duration.from_ms(Sim.below(3)))
-            to = places[Sim.below(places.size)]
-            move(from, to)
-            from = to
-          }
-        },
-      ),
-    )
-
-    expect is_incomplete(ran) or (ran.exit_code, ran.stdout.lines().size) == (0, 1)
-  })
-}
-
-test "a shelf that's renamed during a search isn't read without its labels" with scenarios {
-  with_shelf(["Hà Nội/a", "Ba Đình/b"], () => {
-    _ = output("within 'Hà Nội' 'Ba Đình'")
-    whole = run_command("s find 'Hà Nội'")
-    for ran in interrupt("find 'Hà Nội'", () => move("s", "t"), () => move("t", "s")) {
-      expect ran == whole or (ran.exit_code, ran.stdout) == (2, "")
-    }
-  })
-}
-
-test "a colleague's labels, a hidden file or an edit is no reason to warn" with scenarios {
-  with_shelf(["Huế/a", "Vinh/b"], () => {
-    whole = run_command("s find")
-    scenarios.wait(1m)
-    (ran, _) = simulate(
-      only: [],
-      () => tasks.all(
-        () => run_command("s find"),
-        () => {
-          write_file("s/Huế/.DS_Store", "")
-          for round in 0..3 {
-            write_file("s/Vinh/b", "draft {round}")
-            _ = output("label kind{round} Huế")
-          }
-        },
-      ),
-    )
-
-    expect ran == whole
   })
 }

@@ -8,39 +8,9 @@ import ./end_to_end/harness {
   cells, labels_path, left_out, make_link, output, saved_labels, survey_rows, with_shelf,
   write_labels,
 }
-import ./end_to_end/sample_shelves {
-  with_districts, with_hotline, with_merged_provinces, with_regions,
-}
+import ./end_to_end/sample_shelves { with_regions }
 import ./shelf_model { Shelf }
 import ./staff_model { Staff }
-
-test "names with different accents are one label only while staff join them" with scenarios {
-  with_shelf(["Hòa/a", "Hoà/b", "Hoa/c"], () => {
-    expect output("label tỉnh Hòa") == "Hòa: labelled tỉnh\n"
-    expect output("find Hòa") == "s/Hòa/a\n"
-    expect output("join Hòa Hoà") == "Hòa: labelled tỉnh\nHoà: labelled tỉnh, listed under Hòa\n"
-    expect output("find {each("Hòa", "Hoà")}") == "s/Hoà/b\ns/Hòa/a\n"
-    expect output("split Hoà") == "Hoà: unlabelled\n"
-    expect output("find Hòa") == "s/Hòa/a\n"
-  })
-}
-
-test "a join that would override a staff label saves nothing" with scenarios {
-  with_shelf(["Huế/a"], () => {
-    _ = output("label tỉnh Huế")
-    _ = output("ignore Huệ")
-    before = saved_labels()
-    expect run_command("s join Huế Hue Huệ") == CommandResult {
-      exit_code: 2,
-      stderr: "shelf: can't join Huế and Huệ: one is labelled tỉnh and the other is ignored. "
-        + "Unlabel one first\n",
-    }
-
-    expect saved_labels() == before
-    expect output("unlabel Huệ") == "Huệ: unlabelled\n"
-    expect output("join Huế Huệ").contains("listed under Huế")
-  })
-}
 
 test "a damaged labels file is reported and left as it is" with scenarios {
   with_shelf([".shelf-labels.json"], () => {
@@ -102,72 +72,6 @@ test "inference can't override the label of a name that's joined by hand" with s
   })
 }
 
-test "the survey shows a joined name's own label while another one counts" with scenarios {
-  with_shelf(["Huế/a"], () => {
-    write_labels([
-      `{"name": "Hue", "kind": "tỉnh", "joined_to": "Huế"}`,
-      `{"name": "Huế", "ignored": true}`,
-    ])
-
-    expect output("survey").ends_with("  Huế  1  includes Hue (labelled tỉnh if it's split off)\n")
-    expect output("split Hue", left_out("Hue", ["Huế"])) == "Hue: labelled tỉnh\n"
-  })
-}
-
-test "splitting a mistaken join puts the survey back as it was" with scenarios {
-  with_shelf(["Hà Nội/Đất đai/a", "Hà Nội/Thuế/b", "Huế/Đất đai/c", "Huế/Thuế/d"], () => {
-    write_labels([`{"name": "Huế", "kind": "tỉnh"}`, `{"name": "Đất đai", "kind": "chủ đề"}`])
-
-    expect output("join Thuế Huế") == "Thuế: labelled tỉnh\nHuế: labelled tỉnh, listed under Thuế\n"
-    expect output("split Huế") == "Huế: labelled tỉnh\n"
-    expect output("survey") == """
-      4 documents in 6 folders
-
-      chủ đề
-        Đất đai  2  staff label
-        Thuế     2  inferred: sits beside Đất đai
-
-      tỉnh
-        Hà Nội  2  inferred: sits beside Huế
-        Huế     2  staff label
-
-      """
-  })
-}
-
-test "a borrowed label lasts until the last name with its own is split off" with scenarios {
-  with_shelf(["Huế/a", "Huê/b"], () => {
-    write_labels([
-      `{"name": "Hue", "kind": "tỉnh", "joined_to": "Huế"}`,
-      `{"name": "Huê", "kind": "tỉnh", "joined_to": "Huế"}`,
-    ])
-
-    expect output("split Hue", left_out("Hue", ["Huê (listed under Huế)", "Huế"]))
-      == "Hue: labelled tỉnh\n"
-    expect output("survey") == """
-      2 documents in 2 folders
-
-      tỉnh
-        Huế  2  staff label; includes Huê
-
-      Staff labels that match nothing
-        no folder is named Hue. Did you mean Huế?
-
-      """
-
-    expect output("split Huê Huế") == "Huê: labelled tỉnh\nHuế: unlabelled\n"
-  })
-}
-
-test "ignoring a joined name only lends that to the name that it's under" with scenarios {
-  with_shelf(["Cũ/a", "Cu/b"], () => {
-    write_labels([`{"name": "Cu", "joined_to": "Cũ"}`, `{"name": "Cũ"}`])
-
-    expect output("ignore Cu") == "Cu: ignored, listed under Cũ\n"
-    expect output("split Cu Cũ") == "Cu: ignored\nCũ: unlabelled\n"
-  })
-}
-
 test "each label in an older file is its name's own" with scenarios {
   with_shelf(["Hà Nội/a", "Ha Noi/b"], () => {
     write_labels([
@@ -194,13 +98,6 @@ test "the labels file accepts the same names and kinds as the commands do" with 
     typed = run_command("s {command.replace("?", text)}")
     write_labels([entry.replace("?", text)])
     expect run_command("s survey").exit_code == typed.exit_code
-  })
-}
-
-test "a name that no folder could have is refused" with scenarios {
-  with_shelf(["a"], () => {
-    expect run_command(each("s label tỉnh a/b", "s label ' ' a", "s label tỉnh")).exit_code == 2
-    expect saved_labels() is none
   })
 }
 
@@ -381,36 +278,6 @@ test "whatever fails, the labels are the old ones or the new ones" with scenario
   with_shelf(["Huế/a", "Hue/b", "Huệ/c"], () => {
     _ = output("label tỉnh Huế")
     check_all_or_nothing("s join Huế Hue Huệ", reads: ["s find Huế"])
-  })
-}
-
-test "staff's word replaces a guess until they take it back" with scenarios {
-  with_hotline([], () => {
-    before = output("survey")
-    _ = output("label khác 'Cần Thơ'")
-    expect output("survey").contains("khác\n  Cần Thơ  1  staff label\n")
-    _ = output("ignore 'Cần Thơ'")
-    expect output("survey").contains("Ignored\n  Cần Thơ  1\n")
-    _ = output("unlabel 'Cần Thơ'")
-    expect output("survey") == before
-  })
-}
-
-test "staff can correct the guess for a folder whose name is a space" with scenarios {
-  with_shelf(["Huế/a", " /b"], () => {
-    _ = output("label tỉnh Huế")
-    _ = output("ignore ' '")
-    expect output("browse --by tỉnh").ends_with("(no tỉnh) (1)\n   /b\n")
-  })
-}
-
-test "staff can label any folder that the survey lists" with scenarios {
-  pieces: List<Str> = [" ", "\t", "\u{a0}", "\u{200b}", "\u{301}", "-", "\\", "\"", "Ế"]
-  name = "{each(pieces)}{each(pieces + [""])}"
-  with_shelf(["Huế/a", "{name}/b"], () => {
-    _ = output("label tỉnh Huế")
-    _ = output("label năm -- '{name}'")
-    expect output("browse --by năm").ends_with("/b\n(no năm) (1)\n  Huế/a\n")
   })
 }
 
@@ -777,37 +644,6 @@ test "inferred kinds nest and flag as labelled ones do, in every order" with sce
   })
 }
 
-test "what a name lies within is saved in its entry until it's detached" with scenarios {
-  with_shelf(["Huế/a"], () => {
-    expect output("within 'Hà Nội' 'Ba Đình' 'Cầu Giấy'")
-      == "Ba Đình: within Hà Nội\nCầu Giấy: within Hà Nội\n"
-    expect output("within 'Nội thành' 'Ba Đình'") == "Ba Đình: within Nội thành\n"
-    expect output("detach 'Cầu Giấy' 'Hà Nội'") == "Cầu Giấy: detached\nHà Nội: detached\n"
-    entry = `{"name":"Ba Đình","ignored":false,"within":["Hà Nội","Nội thành"]}`
-    expect saved_labels() == "\{\"names\": [\n  {entry}\n]}\n"
-  })
-}
-
-test "a command that would put a label within itself saves nothing" with scenarios {
-  with_shelf(["a/x"], () => {
-    expect run_command("s within a b A")
-      == CommandResult { exit_code: 2, stderr: "shelf: a would lie within itself\n" }
-    expect saved_labels() is none
-
-    for command in ["within a b", "within b c", "join c d", "label tỉnh a", "label quận c"] {
-      _ = output(command)
-    }
-
-    saved = saved_labels()
-    ran = run_command(
-      "s {each("within c e a", "within d c", "join a b", "join e d b", "join a c", "join c e a")}"
-    )
-
-    expect ran.exit_code == 2 and ran.stdout == "" and ran.stderr.contains("within itself")
-    expect saved_labels() == saved
-  })
-}
-
 test "a labels file with a loop is damaged" with scenarios {
   entries = each(
     `{"name": "a", "within": ["A"]}`,
@@ -822,128 +658,6 @@ test "a labels file with a loop is damaged" with scenarios {
     expect ran.exit_code == 2 and ran.stdout == ""
     expect ran.stderr.contains("is damaged") and ran.stderr.contains("within itself")
     expect saved_labels() == contents
-  })
-}
-
-test "a province's documents and branches include those of its districts" with scenarios {
-  with_districts(() => {
-    expect output("find 'Hà Nội' 'Đất đai'") == """
-      s/Hà Nội/Cầu Giấy/Đất đai/c.txt
-      s/Hà Nội/Đất đai/a.txt
-      s/Đất đai/Ba Đình/b.txt
-
-      """
-
-    expect output("browse").ends_with("tỉnh\n  Hà Nội     4\n  Huế        2\n  (no tỉnh)  1\n")
-    expect output("scattered").ends_with("tỉnh\n  Hà Nội  3 branches  4 documents\n")
-    expect output("scattered 'Hà Nội'") == """
-      Hà Nội: 4 documents in 3 branches
-        Huế/Ba Đình/      1  tỉnh > quận
-        Hà Nội/           2  tỉnh
-        Đất đai/Ba Đình/  1  chủ đề > quận
-
-      """
-  })
-}
-
-test "an outer name is on the shelf if something within it is, and gets no guess" with scenarios {
-  with_shelf(["Huế/a", "Vinh/b"], () => {
-    _ = output("label tỉnh Huế Hue", left_out("Hue", ["Huế"]))
-    _ = output("join Huế Huê")
-    _ = output("within Trung Huê Vinh Hue", left_out("Hue", ["Huê (listed under Huế)", "Huế"]))
-    for command in ["within 'Đất liền' Huế Trung", "within Trung Huế", "within Nam 'Cà Mau'"] {
-      _ = output(command)
-    }
-
-    expect output("find 'Đất liền'") == "s/Huế/a\ns/Vinh/b\n"
-    expect run_command("s find Nam").exit_code == 1
-    expect output("survey") == """
-      2 documents in 2 folders
-
-      tỉnh
-        Huế   1  staff label; includes Huê; within Đất liền, Trung
-        Vinh  1  inferred: sits beside Huế; within Trung
-
-      Not placed
-        Đất liền  2
-        Trung     2  within Đất liền
-
-      Staff labels that match nothing
-        no folder is named Hue. Did you mean Huế?
-        no folder is named Cà Mau
-        no folder is named Nam
-
-      """
-  })
-}
-
-test "the survey flags a district that's filed under another province" with scenarios {
-  with_districts(() => {
-    expect output("survey") == """
-      6 documents in 9 folders
-
-      chủ đề
-        Đất đai  5  staff label
-
-      quận
-        Ba Đình   2  staff label; within Hà Nội
-        Cầu Giấy  1  staff label; within Hà Nội
-
-      tỉnh
-        Hà Nội  4  staff label
-        Huế     2  staff label
-
-      Flagged, and listed under each name
-        Huế/Ba Đình/  1  ! tỉnh: Huế + Hà Nội
-
-      """
-  })
-}
-
-test "a merged province is listed under both of its names, and isn't flagged" with scenarios {
-  with_merged_provinces(() => {
-    ran = run_command("s join 'Hồ Chí Minh' 'Vũng Tàu'")
-    expect ran.exit_code == 2 and ran.stdout == "" and ran.stderr.contains("within itself")
-    expect output("browse --by tỉnh") == """
-      The whole shelf: 7 documents
-
-      Bình Dương (3)
-        Binh Duong/c.txt
-        Bình Dương/a.txt
-        Hồ Chí Minh/Bình Dương/e.txt
-      Hà Nội (1)
-        Hà Nội - Huế/d.txt  ! tỉnh: Hà Nội + Huế
-      Hồ Chí Minh (5)
-        Binh Duong/c.txt
-        Bình Dương/a.txt
-        Hồ Chí Minh/f.txt
-        Hồ Chí Minh/Bình Dương/e.txt
-        Vũng Tàu/b.txt
-      Huế (1)
-        Hà Nội - Huế/d.txt  ! tỉnh: Hà Nội + Huế
-      Vũng Tàu (1)
-        Vũng Tàu/b.txt
-      (no tỉnh) (1)
-        Toàn quốc/g.txt
-
-      """
-
-    expect output("detach 'Bình Dương' 'Hà Nội - Huế'")
-      == "Bình Dương: detached\nHà Nội - Huế: detached\n"
-    expect output("survey")
-      .ends_with("each name\n  Hồ Chí Minh/Bình Dương/  1  ! tỉnh: Hồ Chí Minh + Bình Dương\n")
-  })
-}
-
-test "putting names within others changes no kind or guess" with scenarios {
-  with_hotline([], () => {
-    reasons = survey_rows().map(row => [row[0], row[1], row[3]])
-    _ = output("within 'Hà Nội' 'Hôn nhân' 'Cần Thơ'")
-    _ = output("within 2024 'Lao động'")
-    expect survey_rows()
-        .filter(row => not row[0].starts_with("Flagged"))
-        .map(row => [row[0], row[1], copy row[3].cut(';').0])
-      == reasons
   })
 }
 

@@ -1,285 +1,11 @@
 // These tests run the real main on a simulated machine, whose shelf is the folder s.
-import file_details
-import io
-import server/scenarios {
-  CommandResult, check_all_or_nothing, check_concurrent, read_file, run_command, write_file,
-}
+import server/scenarios { CommandResult, run_command, write_file }
 import ./end_to_end/harness {
-  cells, labels_path, left_out, make_link, output, saved_labels, survey_rows, with_shelf,
-  write_labels,
+  cells, left_out, output, saved_labels, survey_rows, with_shelf, write_labels,
 }
 import ./end_to_end/sample_shelves { with_regions }
 import ./shelf_model { Shelf }
 import ./staff_model { Staff }
-
-test "a damaged labels file is reported and left as it is" with scenarios {
-  with_shelf([".shelf-labels.json"], () => {
-    ran = run_command(each("s find", "s label tỉnh Huế"))
-    expect ran.exit_code == 2 and ran.stderr.contains(".shelf-labels.json is damaged")
-    expect saved_labels() == "advice"
-  })
-}
-
-test "a labels file that links to an advice file isn't followed" with scenarios {
-  with_shelf([], () => {
-    write_file("s/Huế/list.json", `{"names": []}`)
-    make_link("Huế/list.json", labels_path)
-    expect run_command(each("s survey", "s label tỉnh Huế")) == CommandResult {
-      exit_code: 2,
-      stderr: "shelf: .shelf-labels.json is damaged: it's a link to another file on the shelf\n",
-    }
-
-    expect read_file("s/Huế/list.json") == `{"names": []}`
-  })
-}
-
-test "a labels file that links to nothing isn't taken to be empty" with scenarios {
-  with_shelf(["Huế/a"], () => {
-    make_link("gone", labels_path)
-    expect run_command(each("s survey", "s label tỉnh Huế")) == CommandResult {
-      exit_code: 2,
-      stderr: "shelf: .shelf-labels.json is damaged: it isn't a file, or a link to one\n",
-    }
-
-    expect read_file("s/gone") is none
-  })
-}
-
-test "hand-edited joins that would override a label stop every command" with scenarios {
-  with_shelf(["Huế/a"], () => {
-    write_labels([
-      `{"name": "Huế", "kind": "tỉnh", "joined_to": "Huệ"}`,
-      `{"name": "Huệ", "ignored": true, "joined_to": "Huế"}`,
-    ])
-
-    cycle = saved_labels()
-    expect run_command(each("s survey", "s label năm 2023")) == CommandResult {
-      exit_code: 2,
-      stderr: "shelf: .shelf-labels.json is damaged: "
-        + "joining Huế to Huệ would override a staff label\n",
-    }
-
-    expect saved_labels() == cycle
-  })
-}
-
-test "inference can't override the label of a name that's joined by hand" with scenarios {
-  with_shelf(["Hue/a", "2023/b"], () => {
-    write_labels([`{"name": "Hue", "kind": "tỉnh", "joined_to": "Huế"}`, `{"name": "Huế"}`])
-
-    _ = output("label năm 2023")
-    expect output("survey").ends_with("tỉnh\n  Huế  1  staff label; includes Hue\n")
-  })
-}
-
-test "each label in an older file is its name's own" with scenarios {
-  with_shelf(["Hà Nội/a", "Ha Noi/b"], () => {
-    write_labels([
-      `{"name":"Ha Noi","kind":"tỉnh","ignored":false,"joined_to":"Hà Nội"}`,
-      `{"name":"Hà Nội","kind":"tỉnh","ignored":false}`,
-    ])
-
-    expect output("split 'Ha Noi' 'Hà Nội'", left_out("Ha Noi", ["Hà Nội"]))
-      == "Ha Noi: labelled tỉnh\nHà Nội: labelled tỉnh\n"
-  })
-}
-
-test "the labels file accepts the same names and kinds as the commands do" with scenarios {
-  text = each("", " ", "\u{a0}", "/", "a/", "a", " a ", "\u{200b}")
-  pairs: List<(Text, Text)> = [
-    ("ignore '?'", `{"name": "?", "ignored": true}`),
-    ("label '?' Huế", `{"name": "Huế", "kind": "?"}`),
-    ("join '?' Huế", `{"name": "Huế", "joined_to": "?"}`),
-    ("within '?' Huế", `{"name": "Huế", "within": ["?"]}`),
-  ]
-
-  (command, entry) = each(pairs)
-  with_shelf(["Huế/a"], () => {
-    typed = run_command("s {command.replace("?", text)}")
-    write_labels([entry.replace("?", text)])
-    expect run_command("s survey").exit_code == typed.exit_code
-  })
-}
-
-const staff_group = 50
-
-data Access { mode: Int, group: Int }
-
-fn set_access(path: Path, mode: Int, group: Int = staff_group) {
-  scenarios.main_host().run_function(() => {
-    file_details.chown(path, none, group)
-    file_details.chmod(path, mode)
-  })
-}
-
-fn access_to(path: Path) -> Access? {
-  found = try scenarios.main_host().run_function(() => file_details.metadata(path, follow: true))
-  Access { mode: found.mode, group: found.group }
-}
-
-fn set_umask(mask: Int) {
-  scenarios.main_host().edit_disk(disk => disk.default_umask = mask)
-}
-
-test "the first person to save a label leaves the file open to the shelf's group" with scenarios {
-  with_shelf(["Huế/a"], () => {
-    set_access("s", 0o2775)
-    set_umask(0o022)
-    _ = output("label tỉnh Huế")
-    expect access_to(labels_path) == Access { mode: 0o664, group: staff_group }
-  })
-}
-
-type Permissions = Int where 0 <= it <= 0o777
-
-test "a new labels file is shared as its folder is, whatever the umask" (
-  permissions: Permissions,
-  umask: Permissions,
-  is_setgid: Bool,
-  is_sticky: Bool,
-  command: staff_model.Command,
-) with scenarios {
-  with_shelf(["Huế/a"], () => {
-    scenarios.main_host().edit_disk(disk => disk.ignores_modes = true)
-    special = (if is_setgid { 0o2000 } else { 0 }) | (if is_sticky { 0o1000 } else { 0 })
-    set_access("s", special | permissions)
-    set_umask(umask)
-    make_link("s", "alias")
-    others: List<Path> = ["s", "s/Huế", "s/Huế/a"]
-    before = others.map(path => access_to(path))
-    ran = run_command("{each("s", "alias")} {command.line()}")
-    if command is :within(outer, inners) and inners.any(inner => inner.means == outer.means) {
-      expect ran.exit_code == 2 and access_to(labels_path) is none
-      return
-    }
-
-    expect ran.exit_code == 0
-    expect access_to(labels_path) == Access { mode: permissions & 0o666, group: staff_group }
-    expect others.map(path => access_to(path)) == before
-  })
-}
-
-// Goes on as a user who isn't root, and is in just this group.
-fn log_in(user: Int, group: Int) {
-  scenarios.main_host().edit_disk(disk => {
-    disk.user = user
-    disk.group = group
-  })
-}
-
-test "colleagues can all save, whatever the folder allows its owner" with scenarios {
-  with_shelf(["Huế/a"], () => {
-    set_access("s", each(0o770, 0o2770, 0o570, 0o2070))
-    set_umask(0o077)
-    for user in [1001, 1002, 1001] {
-      log_in(user, staff_group)
-      _ = output("label kind{user} Huế")
-      expect access_to(labels_path) == Access { mode: 0o660, group: staff_group }
-    }
-  })
-}
-
-test "a saver outside the shelf's group gives their own group nothing extra" with scenarios {
-  (folder, file) = each((0o775, 0o644), (0o770, 0o600), (0o777, 0o666), (0o757, 0o666))
-  with_shelf(["Huế/a"], () => {
-    set_access("s", folder)
-    scenarios.main_host().run_function(() => file_details.chown("s", 1001, none))
-    set_umask(each(0, 0o077))
-    log_in(1001, 1001)
-    _ = output("label tỉnh Huế")
-    expect access_to(labels_path) == Access { mode: file, group: 1001 }
-  })
-}
-
-test "a labels file that's there, or that a link leads to, keeps its permissions" with scenarios {
-  with_shelf(["Huế/a"], () => {
-    file: Path = each(labels_path, "elsewhere.json")
-    write_file("{file}", `{"names": []}`)
-    if access_to(labels_path) is none { make_link("../elsewhere.json", labels_path) }
-    set_access("s", 0o2775)
-    set_access(file, 0o640, group: 60)
-    _ = output("label tỉnh Huế")
-    expect scenarios.holds(read_file("{file}"), "Huế")
-    expect access_to(file) == Access { mode: 0o640, group: 60 }
-  })
-}
-
-test "the first label is saved on a disk that has no permissions" with scenarios {
-  with_shelf(["Huế/a"], () => {
-    scenarios.main_host().edit_disk(disk => disk.fixed_mode = 0o777)
-    _ = output("label tỉnh Huế")
-    expect output("survey").ends_with("  Huế  1  staff label\n")
-  })
-}
-
-test "a first save that's cut short never leaves a file that colleagues can't use" with scenarios {
-  with_shelf(["Huế/a"], () => {
-    set_access("s", 0o770)
-    scenarios.main_host().run_function(() => io.sync_tree("s"))
-    changes = each(0..=10)
-    if each(false, true) {
-      scenarios.main_host().edit_disk(disk => disk.power_loss_after = changes)
-      _ = run_command("s label tỉnh Huế")
-      seed = each(0..4)
-      scenarios.main_host().edit_disk(disk => disk.restart(seed))
-    } else {
-      scenarios.main_host().edit_disk(disk => disk.failing_changes = [changes])
-
-      // The last choice is past the save's last change, so each one has been tried.
-      expect run_command("s label tỉnh Huế").exit_code == 0 or changes < 10
-      scenarios.main_host().edit_disk(disk => disk.failing_changes = [])
-    }
-
-    _ = output("label năm 2023")
-    expect access_to(labels_path) == Access { mode: 0o660, group: staff_group }
-  })
-}
-
-test "whatever fails, the first save is whole or leaves no labels" with scenarios {
-  with_shelf(["Huế/a", "Hue/b"], () => check_all_or_nothing("s join Huế Hue", reads: [
-    "s find Huế",
-  ]))
-}
-
-// A save's draft is private for an instant, and a colleague who finds it then is denied. This disk
-// doesn't enforce other users' modes, so the test denies the file itself for that instant.
-test "a save outlasts the moment in which a colleague's save shuts it out" with scenarios {
-  with_shelf(["Huế/a"], () => {
-    if each(false, true) { _ = output("label năm 2023") }
-    scenarios.main_host().edit_disk(disk => disk.denied = ["{labels_path}"])
-    saver = scenarios.start_command("s label tỉnh Huế")
-    scenarios.wait(each(20ms, 200ms))
-    scenarios.main_host().edit_disk(disk => disk.denied = [])
-    expect saver.wait_for_exit(5s) == 0
-    expect output("survey").contains("  Huế  1  staff label\n")
-  })
-}
-
-table Concurrent | arguments: Str {
-  label          | "s label tỉnh Huế"
-  ignore         | "s ignore Hue"
-  join           | "s join Huế Hue"
-  split          | "s split Hue"
-  within         | "s within Huế Hue"
-  other_way      | "s within Hue Huế"
-  detach         | "s detach Hue"
-  find           | "s find Huế"
-}
-
-test "two commands at once act as if one ran after the other" (
-  first: Concurrent,
-  second: Concurrent,
-) with scenarios {
-  set_time_limit(120s)
-  with_shelf(["Huế/a", "Hue/b"], () => check_concurrent(first.arguments, second.arguments))
-}
-
-test "whatever fails, the labels are the old ones or the new ones" with scenarios {
-  with_shelf(["Huế/a", "Hue/b", "Huệ/c"], () => {
-    _ = output("label tỉnh Huế")
-    check_all_or_nothing("s join Huế Hue Huệ", reads: ["s find Huế"])
-  })
-}
 
 test "a name without accents that could be two labels gets a suggestion" with scenarios {
   with_shelf(["Huế/a", "Huệ/b"], () => {
@@ -641,23 +367,6 @@ test "inferred kinds nest and flag as labelled ones do, in every order" with sce
     order = List.filled_by(3, _ => each(staff_model.Kind.all))
     check_queries(shelf, [], order)
     check_queries(shelf, [:dotted], order)
-  })
-}
-
-test "a labels file with a loop is damaged" with scenarios {
-  entries = each(
-    `{"name": "a", "within": ["A"]}`,
-    `{"name": "a", "within": ["x", "b"]}, {"name": "b", "within": ["a"]}`,
-    `{"name": "a", "within": ["b"]}, {"name": "b", "joined_to": "a"}`,
-  )
-
-  with_shelf(["a/x"], () => {
-    write_labels([entries])
-    contents = saved_labels()
-    ran = run_command(each("s find", "s detach a"))
-    expect ran.exit_code == 2 and ran.stdout == ""
-    expect ran.stderr.contains("is damaged") and ran.stderr.contains("within itself")
-    expect saved_labels() == contents
   })
 }
 

@@ -1,76 +1,8 @@
 // These tests run the real main on a simulated machine, whose shelf is the folder s.
 import server/scenarios { run_command, write_file }
-import ./end_to_end/harness { cells, left_out, output, saved_labels, survey_rows, with_shelf }
+import ./end_to_end/harness { cells, output, saved_labels, survey_rows, with_shelf }
 import ./shelf_model { Shelf }
 import ./staff_model { Staff }
-
-// The model knows which spellings are one name from this table, and not from the program.
-table Word   | spelling: Str       | same_as: Str {
-  composed   | "Huế"               | "Huế"
-  decomposed | "Hue\u{302}\u{301}" | "Huế"
-  dotted     | "Huệ"               | "Huệ"
-  bare       | "Hue"               | "Hue"
-  tax        | "Thuế"              | "Thuế"
-}
-
-// Staff join Hue to Huế, and say that Huế and Huệ are provinces and Thuế is a topic.
-fn Word.label(self) -> Str {
-  if self is :bare { "Huế" } else { @same_as }
-}
-
-type FewPaths = List<List<Word>> where it.size <= 6 and it.all(path => path.size <= 4)
-
-test "every way of browsing matches a simple model" (more: FewPaths, first: Word, second: Word)
-    with scenarios {
-  paths: List<List<Word>> = more + [[first], [second]]
-  files =
-    List.filled_by(paths.size, i => paths[i].map(word => "{word.spelling}/").join("") + "{i}.txt")
-  with_shelf(files.map(file => file[..]), () => {
-    for command in ["join Huế Hue", "label tỉnh Huế Huệ", "label topic Thuế"] {
-      _ = output(command)
-    }
-
-    hides_dotted = (first is :bare or second is :bare) and paths.any(path => path.has(:dotted))
-    warnings = left_out("Hue", if hides_dotted { ["Huệ"] } else { [] })
-    found = output("find {first.spelling} {second.spelling}", warnings)
-      .lines()
-      .map(line => copy line[2..])
-    tree = output("browse --by tỉnh").lines().map(line => copy line)
-    var expected = List<Text>(), branches = Set<Text>()
-    for i, path in paths {
-      labels = path.map(word => word.label())
-      if labels.has(first.label()) and labels.has(second.label()) {
-        expected.push(files[i])
-        depth = 1 + max(labels.find(first.label()) else 0, labels.find(second.label()) else 0)
-        branches.add(path[..depth].map(word => word.spelling).join("/"))
-      }
-
-      provinces = ["Huế", "Huệ"].filter(province => labels.has(province))
-      expect listings(tree, files[i]) == match provinces {
-        [] => ["(no"]
-        [only] => [copy only]
-        else => ["Huế!", "Huệ!"]
-      }
-    }
-
-    expect found.sorted() == expected.sorted()
-    rows = output("scattered {first.spelling} {second.spelling}", warnings)
-    expect rows.lines()[1..].map(row => copy row.cut_last('/').0.trim()).sorted()
-      == branches.keys().sorted()
-  })
-}
-
-// Returns the first word of each heading that the file is under, with a ! if it's flagged there.
-fn listings(tree: [Text], file: Str) -> List<Text> {
-  var heading = "", found = List<Text>()
-  for line in tree {
-    if not line.starts_with(" ") { heading = line.cut(' ').0 }
-    if line == "  {file}" { found.push(heading) }
-    if line.starts_with("  {file}  ! tỉnh: ") { found.push("{heading}!") }
-  }
-
-  found
-}
 
 type StaffCommands = List<staff_model.Command> where it.size <= 10
 
@@ -355,5 +287,25 @@ test "inferred kinds nest and flag as labelled ones do, in every order" with sce
     order = List.filled_by(3, _ => each(staff_model.Kind.all))
     check_queries(shelf, [], order)
     check_queries(shelf, [:dotted], order)
+  })
+}
+
+// Generated commands seldom leave both a join and two provinces, so this starts with them.
+test "every answer matches the model where a name is joined and two are provinces" (
+  filings: Filings,
+  first: staff_model.Word,
+  second: staff_model.Word,
+) with scenarios {
+  set_time_limit(120s)
+  with_shelf([], () => {
+    chosen = [first, second]
+    shelf = build_shelf(filings + chosen.map(word => Filing { folder: [word], documents: 1 }), [
+      :join(:composed, [:bare]),
+      :label(:province, [:composed, :dotted]),
+      :label(:topic, [:tax]),
+    ])
+
+    check_queries(shelf, [], [:province])
+    check_queries(shelf, chosen, [:province])
   })
 }

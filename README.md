@@ -262,9 +262,9 @@ Only tested:
 - Inference, on examples and made-up shelves. So a path is only sure to be flagged if staff have
   labelled both of its provinces.
 - That composed and decomposed letters match and other accents don't, for every Vietnamese vowel.
-- Runs of staff commands, each saved and read back, against a model (src/staff_model.tests).
+- Runs of staff commands, each saved and read back, against a model (src/end_to_end/staff_model.tests).
 - What `find`, `browse` and `scattered` print, and the survey's counts and flags, against a model
-  (src/shelf_model.tests). The shelves and staff commands are generated, with nested names, callers
+  (src/end_to_end/shelf_model.tests). The shelves and staff commands are generated, with nested names, callers
   and up to three levels of `--by`. The model takes the inferred kinds from the survey.
 - That labels survive crashes and simultaneous edits. A save from outside the file's group, by an
   access list, is tried with simultaneous edits and a failing disk, but not with crashes.

@@ -62,7 +62,7 @@ test "any text that staff may type reads back as the same name and the same kind
   check_reads_back(text)
 }
 
-test "so does a name with an odd case, mark or space, or a byte that isn't UTF-8" {
+test "a name with an odd case, mark or space, or a byte that isn't UTF-8, reads back the same" {
   letters = [
     "İ",
     "ẞ",

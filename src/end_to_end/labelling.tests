@@ -2,7 +2,7 @@
 import server/scenarios { CommandResult, run_command }
 import ./harness { left_out, output, saved_labels, with_shelf, write_labels }
 import ./sample_shelves { with_hotline }
-import ../staff_model { Staff }
+import ./staff_model { Staff }
 
 test "staff's word replaces a guess until they take it back" with scenarios {
   with_hotline([], () => {

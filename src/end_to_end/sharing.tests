@@ -4,7 +4,7 @@ import file_details
 import io
 import server/scenarios { read_file, run_command, write_file }
 import ./harness { labels_path, make_link, output, with_shelf }
-import ../staff_model
+import ./staff_model
 
 const staff_group = 50
 

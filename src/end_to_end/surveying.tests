@@ -2,7 +2,7 @@
 import server/scenarios
 import ./harness { left_out, output, with_shelf, write_labels }
 import ./sample_shelves { with_hotline }
-import ../staff_model { Staff }
+import ./staff_model { Staff }
 
 test "a survey sorts the names from one example of each kind" with scenarios {
   with_hotline([], () => {

@@ -2,7 +2,7 @@
 import server/scenarios { CommandResult, run_command }
 import ./harness { left_out, output, saved_labels, with_shelf, write_labels }
 import ./sample_shelves { with_regions }
-import ../staff_model { Staff }
+import ./staff_model { Staff }
 
 test "a search needs no accents, even for a joined name or an outer one" with scenarios {
   with_regions(() => {

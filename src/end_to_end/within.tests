@@ -2,7 +2,7 @@
 import server/scenarios { CommandResult, run_command }
 import ./harness { left_out, output, saved_labels, survey_rows, with_shelf }
 import ./sample_shelves { with_districts, with_hotline, with_merged_provinces }
-import ../staff_model { Staff }
+import ./staff_model { Staff }
 
 test "what a name lies within is saved in its entry until it's detached" with scenarios {
   with_shelf(["Huế/a"], () => {

@@ -1,6 +1,6 @@
-// These tests run the real main on a simulated machine, whose shelf is the folder s.
+// Compares the program with the two models, mostly on generated shelves and staff commands.
 import server/scenarios { run_command, write_file }
-import ./end_to_end/harness { cells, output, saved_labels, survey_rows, with_shelf }
+import ./harness { cells, output, saved_labels, survey_rows, with_shelf }
 import ./shelf_model { Shelf }
 import ./staff_model { Staff }
 
@@ -74,33 +74,6 @@ test "a borrowed label outlasts the name that it came from, and is never kept" w
     :label(:topic, [:tax]),
     :split([:tax, :composed, :bare]),
   ])
-}
-
-test "joining two lone names and splitting them changes no answer" (
-  filings: Filings,
-  commands: StaffCommands,
-  first: staff_model.Word,
-  second: staff_model.Word,
-) with scenarios {
-  set_time_limit(120s)
-  with_shelf([".keep"], () => {
-    // One of the two starts with a label, so that most joins have one to pass on.
-    example: List<staff_model.Command> = [:label(:province, [each(first, second)])]
-    var staff = build_shelf(filings, example + commands + [:split([first, second])]).staff
-    both = "{first.spelling} {second.spelling}"
-    questions: List<Text> = [
-      "survey",
-      "browse",
-      "browse --by tỉnh",
-      "scattered",
-      "find {both}",
-      "split {both}",
-    ]
-    before = questions.map(question => run_command("s {question}"))
-    run_both(edit staff, :join(first, [second]))  // One that's refused mustn't change them either.
-    run_both(edit staff, :split([each(first, second)]))
-    expect questions.map(question => run_command("s {question}")) == before
-  })
 }
 
 // A folder, and how many documents are directly in it.
@@ -196,22 +169,6 @@ fn check_queries(shelf: Shelf, words: [staff_model.Word], order: [staff_model.Ki
   }
 }
 
-test "every list, count and flag matches a model, whatever staff have said" (
-  filings: Filings,
-  commands: StaffCommands,
-  words: staff_model.Words,
-  order: [staff_model.Kind; 3],
-) with scenarios {
-  set_time_limit(120s)
-  with_shelf([".keep"], () => {
-    // The examples come first so that most shelves have something to infer from.
-    examples: List<staff_model.Command> = [:label(:province, [:composed]), :label(:topic, [:tax])]
-    shelf = build_shelf(filings, examples + commands)
-    check_survey(shelf)
-    for size in 0..=words.size { check_queries(shelf, words[..size], order) }
-  })
-}
-
 fn check_callers(
   shelf: Shelf,
   words: [staff_model.Word],
@@ -237,9 +194,45 @@ fn check_callers(
   }
 }
 
+test "every list, count and flag matches a model, whatever staff have said" (
+  filings: Filings,
+  commands: StaffCommands,
+  words: staff_model.Words,
+  order: [staff_model.Kind; 3],
+) with scenarios {
+  set_time_limit(120s)
+  with_shelf([".keep"], () => {
+    // The examples come first so that most shelves have something to infer from.
+    examples: List<staff_model.Command> = [:label(:province, [:composed]), :label(:topic, [:tax])]
+    shelf = build_shelf(filings, examples + commands)
+    check_survey(shelf)
+    for size in 0..=words.size { check_queries(shelf, words[..size], order) }
+  })
+}
+
+// Generated commands seldom leave both a join and two provinces, so this starts with them.
+test "every answer matches the model where a name is joined and two are provinces" (
+  filings: Filings,
+  first: staff_model.Word,
+  second: staff_model.Word,
+) with scenarios {
+  set_time_limit(120s)
+  with_shelf([], () => {
+    chosen = [first, second]
+    shelf = build_shelf(filings + chosen.map(word => Filing { folder: [word], documents: 1 }), [
+      :join(:composed, [:bare]),
+      :label(:province, [:composed, :dotted]),
+      :label(:topic, [:tax]),
+    ])
+
+    check_queries(shelf, [], [:province])
+    check_queries(shelf, chosen, [:province])
+  })
+}
+
 type Links = List<(staff_model.Word, staff_model.Word)> where it.size <= 8
 
-test "so does each answer, and each caller's, where most names have kinds and are nested" (
+test "every answer, and each caller's, matches the model where names have kinds and are nested" (
   filings: Filings,
   kinds: [staff_model.Kind?; 6],
   links: Links,
@@ -290,22 +283,29 @@ test "inferred kinds nest and flag as labelled ones do, in every order" with sce
   })
 }
 
-// Generated commands seldom leave both a join and two provinces, so this starts with them.
-test "every answer matches the model where a name is joined and two are provinces" (
+test "joining two lone names and splitting them changes no answer" (
   filings: Filings,
+  commands: StaffCommands,
   first: staff_model.Word,
   second: staff_model.Word,
 ) with scenarios {
   set_time_limit(120s)
-  with_shelf([], () => {
-    chosen = [first, second]
-    shelf = build_shelf(filings + chosen.map(word => Filing { folder: [word], documents: 1 }), [
-      :join(:composed, [:bare]),
-      :label(:province, [:composed, :dotted]),
-      :label(:topic, [:tax]),
-    ])
-
-    check_queries(shelf, [], [:province])
-    check_queries(shelf, chosen, [:province])
+  with_shelf([".keep"], () => {
+    // One of the two starts with a label, so that most joins have one to pass on.
+    example: List<staff_model.Command> = [:label(:province, [each(first, second)])]
+    var staff = build_shelf(filings, example + commands + [:split([first, second])]).staff
+    both = "{first.spelling} {second.spelling}"
+    questions: List<Text> = [
+      "survey",
+      "browse",
+      "browse --by tỉnh",
+      "scattered",
+      "find {both}",
+      "split {both}",
+    ]
+    before = questions.map(question => run_command("s {question}"))
+    run_both(edit staff, :join(first, [second]))  // One that's refused mustn't change them either.
+    run_both(edit staff, :split([each(first, second)]))
+    expect questions.map(question => run_command("s {question}")) == before
   })
 }

@@ -1,7 +1,7 @@
 // What `--for` offers a caller.
 import server/scenarios { CommandResult, run_command }
 import ./harness { make_link, output, with_shelf, write_labels }
-import ./sample_shelves { with_districts, with_merged_provinces }
+import ./sample_shelves { with_districts, with_merged_provinces, with_scattered_province }
 
 test "a caller gets their district's guidance, and what's general" with scenarios {
   with_districts(() => {
@@ -118,5 +118,28 @@ test "a caller's name needs a kind, but no folder" with scenarios {
     _ = output("label tỉnh Huế Vinh")
     expect output("browse --for Vinh")
       == "The whole shelf, for Vinh: 1 document\n\nDocuments\n  b  (general)\n"
+  })
+}
+
+test "what applies to a caller can be nested by several kinds" with scenarios {
+  with_scattered_province(() => {
+    expect output("browse --for Huế --for 2024 --by 'chủ đề' --by tỉnh") == """
+      The whole shelf, for Huế + 2024: 4 documents
+
+      Đất đai (1)
+        Huế (1)
+          2024/Huế/Đất đai/b.txt
+      Lao động (2)
+        Hà Nội (1)
+          Hà Nội/Huế/Lao động/d.txt  (general)  ! tỉnh: Hà Nội + Huế
+        Huế (1)
+          Hà Nội/Huế/Lao động/d.txt  (general)  ! tỉnh: Hà Nội + Huế
+        (no tỉnh) (1)
+          Lao động/e.txt  (general)
+      (no chủ đề) (1)
+        (no tỉnh) (1)
+          Huệ/f.txt  (general)
+
+      """
   })
 }

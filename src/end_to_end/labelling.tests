@@ -1,7 +1,7 @@
 // The commands `label`, `ignore`, `unlabel`, `join` and `split`.
 import server/scenarios { CommandResult, run_command }
 import ./harness { left_out, output, saved_labels, with_shelf, write_labels }
-import ./sample_shelves { with_hotline }
+import ./sample_shelves { with_hotline, with_scattered_province }
 import ./staff_model { Staff }
 
 test "staff's word replaces a guess until they take it back" with scenarios {
@@ -132,5 +132,30 @@ test "the survey shows a joined name's own label while another one counts" with 
 
     expect output("survey").ends_with("  Huế  1  includes Hue (labelled tỉnh if it's split off)\n")
     expect output("split Hue", left_out("Hue", ["Huế"])) == "Hue: labelled tỉnh\n"
+  })
+}
+
+test "an ignored name can still be searched for, but isn't a caller or a province" with scenarios {
+  with_scattered_province(() => {
+    (command, exit_code, message) = each(
+      ("find hue", 1, "Did you mean Huế or Huệ?"),
+      ("find --for Huệ", 1, "needs a name with a kind"),
+      ("join Huế Huệ", 2, "Unlabel one first"),
+    )
+
+    ran = run_command("s {command}")
+    expect ran.exit_code == exit_code and ran.stdout == "" and ran.stderr.contains(message)
+    expect output("find Huệ") == "s/Huệ/f.txt\n"
+  })
+}
+
+test "unlabelling a joined name unlabels the one that it's under, and keeps the join"
+    with scenarios {
+  with_shelf(["Hà Nội/a.txt", "Ha Noi/b.txt"], () => {
+    write_labels([
+      `{"name": "Ha Noi", "joined_to": "Hà Nội"}`,
+      `{"name": "Hà Nội", "kind": "tỉnh"}`,
+    ])
+    expect output("unlabel 'Ha Noi'") == "Ha Noi: unlabelled, listed under Hà Nội\n"
   })
 }

@@ -109,3 +109,11 @@ test "a labels file that links to nothing isn't taken to be empty" with scenario
     expect read_file("s/gone") is none
   })
 }
+
+test "a labels file in which an ignored name has a kind is damaged" with scenarios {
+  with_shelf(["Huế/a.txt"], () => {
+    write_labels([`{"name": "Huế", "kind": "tỉnh", "ignored": true}`])
+    ran = run_command("s survey")
+    expect ran.exit_code == 2 and ran.stdout == "" and ran.stderr.contains("damaged")
+  })
+}

@@ -95,3 +95,30 @@ pub fn with_regions(scene: fn()) {
     scene()
   })
 }
+
+// Huế is filed in three orders, once inside Hà Nội, and its look-alike Huệ is ignored.
+pub fn with_scattered_province(scene: fn()) {
+  paths: List<Str> = [
+    "Hà Nội/Đất đai/a.txt",
+    "2024/Huế/Đất đai/b.txt",
+    "Đất đai/Huế/2023/c.txt",
+    "Hà Nội/Huế/Lao động/d.txt",
+    "Lao động/e.txt",
+    "Huệ/f.txt",
+    "Đất đai/Huế/.nháp.txt",
+  ]
+
+  with_shelf(paths, () => {
+    write_labels([
+      `{"name": "Hà Nội", "kind": "tỉnh"}`,
+      `{"name": "Huế", "kind": "tỉnh"}`,
+      `{"name": "Đất đai", "kind": "chủ đề"}`,
+      `{"name": "Lao động", "kind": "chủ đề"}`,
+      `{"name": "2023", "kind": "năm"}`,
+      `{"name": "2024", "kind": "năm"}`,
+      `{"name": "Huệ", "ignored": true}`,
+    ])
+
+    scene()
+  })
+}

@@ -2,7 +2,7 @@
 import unicode
 import server/scenarios { CommandResult, run_command }
 import ./harness { output, with_shelf }
-import ./sample_shelves { with_hotline }
+import ./sample_shelves { with_hotline, with_scattered_province }
 
 test "names narrow in any order, however the folders are nested" with scenarios {
   with_shelf(["Huế/Thuế/a", "Thuế/2023/Huế/b", "Huế/Đất đai/c", "Thuế/d", "e"], () => {
@@ -117,6 +117,22 @@ test "with no subject, the labels that have several branches are listed" with sc
       tỉnh
         Hà Nội  3 branches  4 documents
         Huế     2 branches  2 documents
+
+      """
+  })
+}
+
+test "a province is found in each of its branches, and they're counted" with scenarios {
+  with_scattered_province(() => {
+    expect output("find -0 Huế")
+      == "s/2024/Huế/Đất đai/b.txt\0s/Hà Nội/Huế/Lao động/d.txt\0s/Đất đai/Huế/2023/c.txt\0"
+    expect output("scattered") == """
+      chủ đề
+        Đất đai   3 branches  3 documents
+        Lao động  2 branches  2 documents
+
+      tỉnh
+        Huế  3 branches  3 documents
 
       """
   })

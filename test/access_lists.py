@@ -15,6 +15,13 @@ LETTERS = ["---", "-w-", "r--", "rw-"]
 NO_ID = 0xFFFFFFFF
 ME, MY_GROUP = os.getuid(), os.getgid()
 OFFICE, STAFF, OWNER, LAN, STRANGER = range(5000, 5005)
+WITH_LAN = f"u::rwx,u:{LAN}:rwx,g::r-x,m::rwx,o::---"
+WITH_STAFF = f"u::rwx,g::rwx,g:{STAFF}:rwx,m::rwx,o::---"
+
+# A refused fchown stands for a saver who's outside the group.
+OUTSIDER = ["fchown:error=EPERM"]
+NO_SETTING = [f"fsetxattr:error={error}" for error in ("EPERM", "EOPNOTSUPP", "ENOSPC", "EINVAL")]
+NO_READING = ["fgetxattr:error=EIO"]
 
 
 def set_list(path, kind, entries):
@@ -114,72 +121,85 @@ def random_list(draw):
     return ",".join(f"{key}:{draw.choice(choices)}" for key in keys)
 
 
-try:
-    make_shelf("probe", 0o700, access=f"u::rwx,u:{LAN}:rwx,g::---,m::rwx,o::---")
-    subprocess.run(["strace", "-o", "/dev/null", "true"], check=True)
-except (OSError, subprocess.CalledProcessError) as error:
-    with open(os.environ["SKIP_FILE"], "w") as skip:
-        skip.write(f"this needs root, strace and a disk with access lists: {error}")
-    sys.exit()
+def skip_unless_supported():
+    try:
+        make_shelf("probe", 0o700, access=f"u::rwx,u:{LAN}:rwx,g::---,m::rwx,o::---")
+        subprocess.run(["strace", "-o", "/dev/null", "true"], check=True)
+    except (OSError, subprocess.CalledProcessError) as error:
+        with open(os.environ["SKIP_FILE"], "w") as skip:
+            skip.write(f"this needs root, strace and a disk with access lists: {error}")
+        sys.exit()
 
-# A refused fchown stands for a saver who's outside the group.
-OUTSIDER = ["fchown:error=EPERM"]
-WITH_LAN = f"u::rwx,u:{LAN}:rwx,g::r-x,m::rwx,o::---"
-WITH_STAFF = f"u::rwx,g::rwx,g:{STAFF}:rwx,m::rwx,o::---"
 
-# The folder's group may only read, and Lan may write.
-make_shelf("lan", 0o750, access=WITH_LAN)
-check_save("lan", 0o660, OFFICE, f"u::rw-,u:{ME}:rw-,u:{LAN}:rw-,g::r--,m::rw-,o::---")
+def test_a_listed_user_may_write_while_the_group_only_reads():
+    make_shelf("lan", 0o750, access=WITH_LAN)
+    check_save("lan", 0o660, OFFICE, f"u::rw-,u:{ME}:rw-,u:{LAN}:rw-,g::r--,m::rw-,o::---")
 
-# Staff get in through an entry that new files inherit.
-make_shelf("staff", 0o770, access=WITH_STAFF, default=WITH_STAFF)
-shared = f"u::rw-,u:{ME}:rw-,g::---,g:{OFFICE}:rw-,g:{STAFF}:rw-,m::rw-,o::---"
-check_save("staff", 0o660, MY_GROUP, shared, faults=OUTSIDER)
 
-# Lan can save too, though she can't keep the file's group.
-lans = f"u::rw-,u:{ME}:rw-,u:{LAN}:rw-,g::---,g:{OFFICE}:r--,m::rw-,o::---"
-check_save("lan", 0o660, MY_GROUP, lans, faults=OUTSIDER, name="Vinh")
+def test_a_group_gets_in_through_an_entry_that_new_files_inherit():
+    make_shelf("staff", 0o770, access=WITH_STAFF, default=WITH_STAFF)
+    shared = f"u::rw-,u:{ME}:rw-,g::---,g:{OFFICE}:rw-,g:{STAFF}:rw-,m::rw-,o::---"
+    check_save("staff", 0o660, MY_GROUP, shared, faults=OUTSIDER)
 
-NO_SETTING = [f"fsetxattr:error={error}" for error in ("EPERM", "EOPNOTSUPP", "ENOSPC", "EINVAL")]
-NO_READING = ["fgetxattr:error=EIO"]
-draw = random.Random(1)
-for number in range(200):
-    shelf = f"random{number}"
-    access, default = draw.choice([(True, False), (True, True), (False, True)])
-    lists = [random_list(draw) if is_wanted else None for is_wanted in (access, default)]
-    make_shelf(shelf, draw.choice([0o750, 0o775, 0o2770]), *lists, owner=draw.choice([ME, OWNER]))
-    outsider = draw.choice([[], OUTSIDER])
-    trouble = [draw.choice(NO_SETTING + NO_READING)] if draw.random() < 0.25 else []
-    has_warned = save(shelf, outsider + trouble)
-    assert os.listdir(shelf) == [".shelf-labels.json"], shelf
-    assert has_warned == (shuts_anyone_out(shelf) or bool(trouble)), shelf
-    assert outsider or trouble or not has_warned, shelf
 
-    # A later save by someone outside the file's group is held to the same.
-    if not has_warned:
-        assert save(shelf, OUTSIDER, name="Vinh") == shuts_anyone_out(shelf), shelf
-        assert saved_names(shelf) == {"Huế", "Vinh"}, shelf
+def test_a_listed_user_can_save_without_keeping_the_files_group():
+    make_shelf("later", 0o750, access=WITH_LAN)
+    assert not save("later")
+    lans = f"u::rw-,u:{ME}:rw-,u:{LAN}:rw-,g::---,g:{OFFICE}:r--,m::rw-,o::---"
+    check_save("later", 0o660, MY_GROUP, lans, faults=OUTSIDER, name="Vinh")
 
-# Savers inside and outside the file's group take turns. Switching the folder's setgid bit changes
-# the group that their drafts start with, so the outsiders are outside again in each round.
-make_shelf("busy", 0o750, access=WITH_LAN)
-names = {f"name{number}" for number in range(12)}
-for turn in range(4):
-    save("busy")
-    os.chmod("busy", os.stat("busy").st_mode ^ 0o2000)
-    faults = [OUTSIDER if number % 3 else [] for number in range(len(names))]
-    with ThreadPoolExecutor(len(names)) as pool:
-        list(pool.map(save, itertools.repeat("busy"), faults, [f"{name} {turn}" for name in names]))
-assert len(saved_names("busy")) == 1 + 4 * len(names) and not shuts_anyone_out("busy")
 
-# A save that's refused, or meets a failing disk, leaves the file as it was and no draft.
-make_shelf("failing", 0o750, access=WITH_LAN)
-save("failing")
-before = os.stat(labels_on("failing")).st_ino
-failures = "faccessat2:error=EACCES fsetxattr:error=EIO pwrite64:error=ENOSPC fsync:error=EIO"
-for call in failures.split():
-    assert run("failing", OUTSIDER + [call], "label", "tỉnh", "Vinh").returncode == 2, call
-    assert os.listdir("failing") == [".shelf-labels.json"], call
-assert run("failing", OUTSIDER, "within", "Vinh", "Vinh").returncode == 2
-assert os.listdir("failing") == [".shelf-labels.json"]
-assert os.stat(labels_on("failing")).st_ino == before
+def test_random_lists_give_nobody_more_and_warn_if_anyone_gets_less():
+    draw = random.Random(1)
+    for number in range(200):
+        shelf = f"random{number}"
+        access, default = draw.choice([(True, False), (True, True), (False, True)])
+        lists = [random_list(draw) if is_wanted else None for is_wanted in (access, default)]
+        mode = draw.choice([0o750, 0o775, 0o2770])
+        make_shelf(shelf, mode, *lists, owner=draw.choice([ME, OWNER]))
+        outsider = draw.choice([[], OUTSIDER])
+        trouble = [draw.choice(NO_SETTING + NO_READING)] if draw.random() < 0.25 else []
+        has_warned = save(shelf, outsider + trouble)
+        assert os.listdir(shelf) == [".shelf-labels.json"], shelf
+        assert has_warned == (shuts_anyone_out(shelf) or bool(trouble)), shelf
+        assert outsider or trouble or not has_warned, shelf
+
+        # A later save by someone outside the file's group is held to the same.
+        if not has_warned:
+            assert save(shelf, OUTSIDER, name="Vinh") == shuts_anyone_out(shelf), shelf
+            assert saved_names(shelf) == {"Huế", "Vinh"}, shelf
+
+
+def test_savers_inside_and_outside_the_files_group_take_turns():
+    make_shelf("busy", 0o750, access=WITH_LAN)
+    names = {f"name{number}" for number in range(12)}
+    for turn in range(4):
+        save("busy")
+
+        # Switching the folder's setgid bit changes the group that drafts start with, so the
+        # outsiders are outside again in each round.
+        os.chmod("busy", os.stat("busy").st_mode ^ 0o2000)
+        faults = [OUTSIDER if number % 3 else [] for number in range(len(names))]
+        labelled = [f"{name} {turn}" for name in names]
+        with ThreadPoolExecutor(len(names)) as pool:
+            list(pool.map(save, itertools.repeat("busy"), faults, labelled))
+    assert len(saved_names("busy")) == 1 + 4 * len(names) and not shuts_anyone_out("busy")
+
+
+def test_a_refused_or_failed_save_leaves_the_file_as_it_was_and_no_draft():
+    make_shelf("failing", 0o750, access=WITH_LAN)
+    save("failing")
+    before = os.stat(labels_on("failing")).st_ino
+    failures = "faccessat2:error=EACCES fsetxattr:error=EIO pwrite64:error=ENOSPC fsync:error=EIO"
+    for call in failures.split():
+        assert run("failing", OUTSIDER + [call], "label", "tỉnh", "Vinh").returncode == 2, call
+        assert os.listdir("failing") == [".shelf-labels.json"], call
+    assert run("failing", OUTSIDER, "within", "Vinh", "Vinh").returncode == 2
+    assert os.listdir("failing") == [".shelf-labels.json"]
+    assert os.stat(labels_on("failing")).st_ino == before
+
+
+skip_unless_supported()
+for title, test in list(globals().items()):
+    if title.startswith("test_"):
+        test()

@@ -2,11 +2,7 @@
 # Runs the built program on a wide shelf, a deep one and a long chain of names, and with many staff
 # saving at once.
 set -eu
-
-expect_count() {
-  count=$(wc -l)
-  [ "$count" -eq "$1" ] || { echo "$2: expected $1 lines, but got $count"; exit 1; }
-}
+. "$(dirname "$0")/helpers.sh"
 
 # 63 provinces, 20 topics and 8 years, filed in three orders that share the top folder.
 awk 'BEGIN {

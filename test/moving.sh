@@ -2,12 +2,8 @@
 # Searches while a folder keeps moving between the ends of a wide shelf, and then while a colleague
 # keeps saving labels.
 set -eu
+. "$(dirname "$0")/helpers.sh"
 trap 'touch stop; wait' EXIT
-
-expect_count() {
-  count=$(wc -l)
-  [ "$count" -eq "$1" ] || { echo "$2: expected $1 lines, but got $count"; exit 1; }
-}
 
 mkdir -p live/2023 live/Yên/Đất live/Hà/Đất
 touch live/Hà/Đất/a live/Yên/Đất/b

@@ -1,5 +1,5 @@
 #!/bin/sh
-# Tries the built program, $PROGRAM, on what only a real file system has. It runs in an empty folder.
+# Tries the built program on what only a real disk has: links, pipes, raw names, groups and modes.
 set -eu
 
 # Compares standard input with the arguments, which are a printf format and its values.

@@ -5,39 +5,13 @@ import backoff { Backoff }
 import file_changes { SaveOptions }
 import file_details
 import io
-import json { Json }
 import system { Disk, FileId, FsError, OpenFile }
 import tasks
 import unix { FileControl, FileInfo, Metadata }
 import ./access_lists { AccessList }
-import ./labels { Labels, Role }
-import ./names { Id, KindSpelling, Spelling }
-import ./nesting { Nesting }
+import ./labels { Labels }
+import ./labels_format { Damaged, decode, encode }
 import ./permissions
-
-// Names are saved as they're spelled and not by id, so people can read the file, and it doesn't
-// depend on one version of Unicode's tables.
-data Saved { names: List<Entry> }
-
-data Entry {
-  name: Text,
-  kind: Text?,
-  ignored: Bool = false,
-  // True if the role isn't the name's own. Otherwise it's left out, as it is in older files.
-  borrowed: Bool?,
-  joined_to: Text?,
-  // The names that it was put within. This too is left out if there are none.
-  within: List<Text>? = none,
-}
-
-Saved is Json { is_saved = true }
-Entry is Json
-
-pub data Damaged { reason: Text }
-
-pub Damaged is Shown {
-  fn text(self) -> Text { ".shelf-labels.json is damaged: {@reason}" }
-}
 
 const file_name = ".shelf-labels.json"
 
@@ -192,136 +166,3 @@ fn read_list(file: OpenFile, attribute: Str, group: Int) -> AccessList? {
 
 // Tells a change that can't be made here from one that met a failing disk.
 fn is_refusal(reason: FsError) -> Bool { reason is :denied | :unsupported | :invalid }
-
-fn encode(staff: Labels) -> List<u8> {
-  claim if succeeds { Nesting(staff) returns _ }
-
-  _ = Nesting(staff)  // This refuses a loop, whichever command made it.
-  outers = staff.within.keys().group_by(((inner, _)) => inner)
-  var mentioned = Set.of(staff.roles.keys() + outers.keys())
-  for joined, target in staff.joins { mentioned.extend([target, joined]) }
-  entries = mentioned.map(name => Entry {
-    name: staff.spelling_of(name),
-    kind: if staff.roles.get(name) is some(:kind(kind)) { kind.text } else { none },
-    ignored: staff.roles.get(name) is some(:ignored),
-    borrowed: if staff.borrowers.has(name) { true } else { none },
-    joined_to: staff.joins.get(name).map(target => staff.spelling_of(target)),
-    within: outers.get(name).map(pairs => pairs.map(((_, outer)) => staff.spelling_of(outer))),
-  })
-
-  lines = entries.sorted_by(entry => entry.name[..]).map(entry => "\n  {json.encode(entry)}")
-  "\{\"names\": [{lines.join(",")}\n]}\n".into_bytes()
-}
-
-fn decode(contents: [u8]) -> Labels {
-  saved = json.decode_saved<Saved>(contents) catch e { fail Damaged { reason: "{e}" } }
-  for entry in saved.names { entry.check_spellings() }
-  var staff = read_roles(saved.names), joins = Map<Id, Id>(), borrowers = Set<Id>()
-  for entry in saved.names {
-    if entry.borrowed == true { borrowers.add(names.id(entry.name)) }
-    if entry.joined_to is some(spelling) { joins[names.id(entry.name)] = staff.spell(spelling) }
-  }
-
-  add_joins(edit staff, joins, borrowers)
-  for entry in saved.names {
-    for outer in entry.within else [] { staff.put_within(names.id(entry.name), staff.spell(outer)) }
-  }
-
-  _ = Nesting(staff) catch found { fail Damaged { reason: "{found}" } }
-  staff
-}
-
-// Gives each name the role in its own entry, and joins none.
-fn read_roles(entries: [Entry]) -> Labels {
-  claim if succeeds {
-    result.joins.is_empty()
-      and every entry in entries { result.roles.get(names.id(entry.name)) == entry.role() }
-  }
-
-  var staff = Labels(), seen = Set<Id>()
-  for at, entry in entries {
-    invariant every done in entries[..at] {
-      seen.has(names.id(done.name)) and staff.roles.get(names.id(done.name)) == done.role()
-    }
-
-    invariant every each, _ in staff.roles { seen.has(each) }
-
-    name = staff.spell(entry.name)
-    if not seen.add(name) { fail Damaged { reason: "{entry.name} is in it twice" } }
-    if entry.ignored and entry.kind is not none {
-      fail Damaged { reason: "{entry.name} is ignored, but has a kind" }
-    }
-
-    // Taking a role away goes through all the others, and there's none here to take.
-    if entry.role() is some(role) { staff.set_role(name, role) }
-  }
-
-  staff
-}
-
-// A join that `encode` could have written is restored as it is. Any other was made by hand, so it's
-// done as the `join` command would do it, and can't override a role.
-fn add_joins(edit staff: Labels, joins: Map<Id, Id>, borrowers: Set<Id>) {
-  claim if succeeds {
-    every name, target in joins { staff.label_of(name) == staff.label_of(target) }
-  }
-
-  // A name that's in no join stays a label by itself.
-  claim every name, target in staff.joins {
-    (joins.has(name) or joins.values().has(name))
-      and (joins.has(target) or joins.values().has(target))
-  }
-
-  // Every name keeps its own role, and none gains one.
-  claim every name: Id {
-    staff.own_role(name) == if borrowers.has(name) { none } else { (old staff).roles.get(name) }
-  }
-
-  // That role counts too, unless the name is simply listed under another that has a role, as it is
-  // after staff join the two and then relabel the other.
-  claim every name: Id {
-    if staff.own_role(name) is some(role) {
-      staff.role_of(name) == role or simple_joins(joins, (old staff).roles).has(name)
-    }
-  }
-
-  staff.restore_joins(simple_joins(joins, staff.roles), borrowers)
-  for name, target in joins {
-    staff.join(target, name) catch _ {
-      pair = "{staff.spelling_of(name)} to {staff.spelling_of(target)}"
-      fail Damaged { reason: "joining {pair} would override a staff label" }
-    }
-  }
-}
-
-// Returns the joins that aren't part of a chain or a cycle, and that have no role to pass on.
-fn simple_joins(joins: Map<Id, Id>, roles: Map<Id, Role>) -> Map<Id, Id> {
-  claim every name, target in result {
-    joins.get(name) == target
-      and (roles.has(target) or not roles.has(name))
-      and not joins.has(target)
-      and not joins.values().has(name)
-  }
-
-  targets = Set.of(joins.values())
-  var simple = copy joins
-  simple.retain((name, target) => {
-    (roles.has(target) or not roles.has(name)) and not joins.has(target) and not targets.has(name)
-  })
-
-  simple
-}
-
-// Refuses what the commands would. An empty `joined_to` would otherwise join all that have one.
-fn Entry.check_spellings(self) {
-  if Spelling.of(@name) is none
-      or (@joined_to is some(target) and Spelling.of(target) is none)
-      or (@within is some(outers) and outers.any(outer => Spelling.of(outer) is none))
-      or (@kind is some(kind) and KindSpelling.of(kind) is none) {
-    fail Damaged { reason: "the entry for \"{@name}\" has an empty field or a slash" }
-  }
-}
-
-fn Entry.role(self) -> Role? {
-  if @kind is some(kind) { :kind(names.kind(kind)) } else if @ignored { :ignored } else { none }
-}

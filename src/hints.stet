@@ -30,8 +30,8 @@ fn suggest(spelling: Str, alike: [Text]) -> Text {
 // Returns a remark on each name that staff gave a role or gave to `within`, but that isn't on the
 // shelf, as after a typo.
 pub fn unused_labels(shelf: Catalog) -> List<Text> {
-  var given = Set.of(shelf.staff.roles.keys())
-  for (inner, outer) in shelf.staff.within { given.extend([inner, outer]) }
+  // A join alone gives a name no kind and no place, so there's nothing of it to go unused.
+  given = shelf.staff.mentioned(apart_from: :in_join)
   unused = given.keys().filter(name => not shelf.spellings.has(shelf.staff.label_of(name)))
   if unused.is_empty() { return [] }
   alike = shelf.spellings.values().group_by(spelling => skeleton(spelling))

@@ -41,6 +41,9 @@ spec fn has_lender(label: Id, roles: Map<Id, Role>, joins: Map<Id, Id>) -> Bool 
 
 pub data Conflict { first: Role, second: Role }
 
+// Two ways in which staff can give a name without saying anything about that name alone.
+pub type Mention = in_join | as_outer
+
 pub fn Labels.new() -> Labels { Labels {} }
 
 // Returns the name that this one is listed under.
@@ -57,11 +60,18 @@ pub fn Labels.spelling_of(self, name: Id) -> Text {
   @spellings.get(name) else panic("staff's names come from `spell`")
 }
 
-// Returns the names that have a role, or are in a join or a `within`.
-pub fn Labels.mentioned(self) -> Set<Id> {
+// Returns the names that staff gave, in any way but `apart_from`. Those with roles come first.
+pub fn Labels.mentioned(self, apart_from: Mention? = none) -> Set<Id> {
   var found = Set.of(@roles.keys())
-  for joined, target in @joins { found.extend([joined, target]) }
-  for (inner, outer) in @within { found.extend([inner, outer]) }
+  if apart_from != :in_join {
+    for joined, target in @joins { found.extend([joined, target]) }
+  }
+
+  for (inner, outer) in @within {
+    found.add(inner)
+    if apart_from != :as_outer { found.add(outer) }
+  }
+
   found
 }
 

@@ -34,9 +34,9 @@ pub fn encode(staff: Labels) -> List<u8> {
 
   _ = Nesting(staff)  // This refuses a loop, whichever command made it.
   outers = staff.within.keys().group_by(((inner, _)) => inner)
-  var mentioned = Set.of(staff.roles.keys() + outers.keys())
-  for joined, target in staff.joins { mentioned.extend([target, joined]) }
-  entries = mentioned.map(name => Entry {
+
+  // An outer name needs no entry, since it's saved in those of the names within it.
+  entries = staff.mentioned(apart_from: :as_outer).map(name => Entry {
     name: staff.spelling_of(name),
     kind: if staff.roles.get(name) is some(:kind(kind)) { kind.text } else { none },
     ignored: staff.roles.get(name) is some(:ignored),

@@ -22,6 +22,7 @@ fn on_shelf(shelf: Catalog, purpose: Purpose, spelling: Str) -> List<Text> {
 
 // Returns the warnings for the names in a command that has saved these labels.
 pub fn in_saved_names(staff: Labels, spellings: [Text]) -> List<Text> {
+  // Any name that's saved could be the one that was meant, however staff gave it.
   by_letters = staff.mentioned().keys().group_by(name => name.unaccented())
   spellings.flat_map(spelling => {
     typed = names.id(spelling)

@@ -1,4 +1,4 @@
-// Who may read and write a folder or a file that has an access list (a POSIX ACL).
+// An access list (a POSIX ACL): what it allows, and how Linux stores it.
 
 pub table Right | bit: Int {
   reading       | 4
@@ -18,7 +18,7 @@ fn Rights.has(self, right: Right) -> Bool {
   }
 }
 
-fn Rights.bits(self) -> Int {
+pub fn Rights.bits(self) -> Int {
   Right.all.sum(right => if @has(right) { right.bit } else { 0 })
 }
 
@@ -42,7 +42,7 @@ pub fn of_mode(mode: Int, group: Int) -> AccessList {
   }
 }
 
-// Lists the owner by name, since a labels file belongs to whoever saved it last.
+// Lists the owner by name, with the rights that this mode gives them.
 pub fn AccessList.add_owner(edit self, owner: Int, mode: Int) {
   @users[owner] = Rights.of(mode >> 6)
 }
@@ -74,17 +74,13 @@ pub fn AccessList.add_group(edit self, group: Int) -> Bool {
 }
 
 // Returns the rights that everyone has.
-fn AccessList.least(self) -> Rights {
+pub fn AccessList.least(self) -> Rights {
   claim every user: Int, member_of: List<Int>, right: Right {
     if result.has(right) { @allows(user, member_of, right) }
   }
 
   common(common(@others, @users.values()), @groups.values())
 }
-
-// Returns a mode for a file that can't have this list. Its group bits also limit any entries that
-// the file has inherited.
-pub fn AccessList.safe_mode(self) -> Int { 0o600 + 0o011 * @least().bits() }
 
 fn common(first: Rights, rest: [Rights]) -> Rights {
   Rights {

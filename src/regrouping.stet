@@ -2,9 +2,9 @@
 // `io.update` denies them, since the file that replaces it can't have that group.
 part of labels_file
 
-// Replaces the file with one of the saver's own group, and fits the list to that. Returns whether
-// the fit is exact, or none if this is a save for `io.update`.
-fn update_in_own_group<E>(path: Path, revised: fn([u8]) -> List<u8> fails E) -> Bool? {
+// Replaces the file with one of the saver's own group, and fits the list to that. Returns its
+// reach, or none if this is a save for `io.update`.
+fn update_in_own_group<E>(path: Path, revised: fn([u8]) -> List<u8> fails E) -> Reach? {
   // It opens only that file, and drafts only one of its name.
   claim before io.open(opened) { opened == path }
   claim before Disk.draft_in_turn(_, name) { name == ".shelf-labels.json".bytes }
@@ -40,12 +40,7 @@ fn update_in_own_group<E>(path: Path, revised: fn([u8]) -> List<u8> fails E) -> 
       fail FsError.denied
     }
 
-    var list = read_list(file.handle, own_list, group) else fail FsError.changed
-    is_exact = list.add_group(made.group)
-    if FileControl.set_attribute(draft, own_list, list.encode(made.group)) is :failed(reason) {
-      fail reason
-    }
-
+    reach = share_like_file(draft, made.group, file.handle, group)
     draft.write_at(0, revised(io.read(path)))
 
     // `draft.sync()` might leave out the list.
@@ -56,7 +51,7 @@ fn update_in_own_group<E>(path: Path, revised: fn([u8]) -> List<u8> fails E) -> 
       else => fail FsError.other
     }
 
-    some(is_exact)
+    some(reach)
   })
 }
 

@@ -19,7 +19,7 @@ pub JoinRefused is Shown {
 
 // Saves the change for all the names or for none, and returns a line on where each now stands.
 pub fn teach(shelf: Path, change: Change, spellings: [Text]) -> Report {
-  labels_file.Changed { staff, is_shared } = labels_file.change(shelf, saved => {
+  labels_file.Changed { staff, warnings } = labels_file.change(shelf, saved => {
     if change is :join { refuse_nested(saved, spellings) }
     apply(edit saved, change, spellings)
   })
@@ -32,12 +32,9 @@ pub fn teach(shelf: Path, change: Change, spellings: [Text]) -> Report {
 
   if change is :put_within(outer) { out.warnings += lookalikes.in_saved_names(staff, [outer]) }
   out.warnings += lookalikes.in_saved_names(staff, spellings)
-  if not is_shared { out.warnings.push(not_shared) }
+  out.warnings += warnings
   out
 }
-
-const not_shared = "colleagues may be shut out of .shelf-labels.json, which couldn't be given "
-  + "the whole access list. See \"Sharing a shelf\" in the README"
 
 // Saving would refuse this join too. But nested names often differ in kind, and then the advice to
 // unlabel one would come first, and be no help.

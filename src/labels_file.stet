@@ -60,43 +60,52 @@ pub fn change<E>(shelf: Path, edit_labels: fn(edit Labels) fails E) -> Changed {
   }
 }
 
+// Creates the file if there's none, and otherwise replaces it.
 fn try_change<E>(shelf: Path, edit_labels: fn(edit Labels) fails E) -> Changed {
   path = locate(shelf)
   var staff = Labels()
   if not io.exists(path) {
     edit_labels(edit staff)
-    if create(path, encode(staff)) is some(reach) {
-      return Changed { staff, warnings: reach.warnings() }
+    match create(path, encode(staff)) {
+      :created(reach) => return Changed { staff, warnings: reach.warnings() }
+      :colleague_was_first => {}
     }
   }
 
-  regrouped = update_in_own_group(path, contents => revise(edit staff, contents, edit_labels))
-  if regrouped is some(reach) { return Changed { staff, warnings: reach.warnings() } }
-  io.update(path, contents => {
-    // Only `create` may make the file. It's missing if it was just removed, or its maker gave up.
-    revise(edit staff, contents else fail io.error(path, :changed), edit_labels)
+  reach = update(path, contents => {
+    staff = decode(contents)
+    edit_labels(edit staff)
+    encode(staff)
   })
 
-  Changed { staff, warnings: [] }
+  Changed { staff, warnings: reach.warnings() }
 }
 
-fn revise<E>(edit staff: Labels, contents: [u8], edit_labels: fn(edit Labels) fails E) -> List<u8> {
-  staff = decode(contents)
-  edit_labels(edit staff)
-  encode(staff)
-}
+type Creation = created(Reach) | colleague_was_first
 
-// Makes the labels file and returns its reach, or none if another run got there first. It's
-// shared before it gets its name, so a crash can't leave one that locks colleagues out.
-fn create(path: Path, contents: [u8]) -> Reach? {
+// The file is shared before it gets its name, so a crash can't leave one that locks colleagues out.
+fn create(path: Path, contents: [u8]) -> Creation {
   file_details.with_parent(path, (top, name) => {
     file_changes.with_uncommitted_file_in(top, name, SaveOptions { overwrite: :nothing }, draft => {
       reach = share_like_folder(draft.file, top)
       if Disk.write_at(draft.file, 0, contents) is :failed(reason) { fail reason }
       draft.commit()
-      some(reach)
+      Creation.created(reach)
     })
   }) catch io.Error { reason: :exists | :busy, .. } {
-    none
+    :colleague_was_first
+  }
+}
+
+// Replaces the file with what `revised` makes of it. It keeps its group, if the saver may give
+// that.
+fn update<E>(path: Path, revised: fn([u8]) -> List<u8> fails E) -> Reach {
+  match update_in_own_group(path, revised) {
+    :regrouped(reach) => reach
+    :not_needed => {
+      // Only `create` may make the file. It's missing if it was just removed, or its maker gave up.
+      io.update(path, contents => revised(contents else fail io.error(path, :changed)))
+      :complete
+    }
   }
 }

@@ -2,9 +2,11 @@
 // `io.update` denies them, since the file that replaces it can't have that group.
 part of labels_file
 
-// Replaces the file with one of the saver's own group, and fits the list to that. Returns its
-// reach, or none if this is a save for `io.update`.
-fn update_in_own_group<E>(path: Path, revised: fn([u8]) -> List<u8> fails E) -> Reach? {
+type Regrouping = regrouped(Reach) | not_needed
+
+// Replaces the file with one of the saver's own group, if it has an access list and its group can't
+// be kept. Only trying that group on a draft can tell.
+fn update_in_own_group<E>(path: Path, revised: fn([u8]) -> List<u8> fails E) -> Regrouping {
   // It opens only that file, and drafts only one of its name.
   claim before io.open(opened) { opened == path }
   claim before Disk.draft_in_turn(_, name) { name == ".shelf-labels.json".bytes }
@@ -27,15 +29,15 @@ fn update_in_own_group<E>(path: Path, revised: fn([u8]) -> List<u8> fails E) -> 
     Disk.unlink,
   ]
 
-  if file_details.metadata(path, follow: false)?.kind != :file { return none }
-  if FileInfo.get_attribute(io.open(path).handle, own_list) is not :ok(_) { return none }
+  if file_details.metadata(path, follow: false)?.kind != :file { return :not_needed }
+  if FileInfo.get_attribute(io.open(path).handle, own_list) is not :ok(_) { return :not_needed }
   file_details.with_parent(path, (top, _) => {
     draft = take_turn(top)
     _removal = Removal { draft: draft.id() }
     file = io.open(path)
     group = file_details.metadata_of(file).group
     made = try_group(draft, group)
-    if made.group == group { return none }
+    if made.group == group { return Regrouping.not_needed }
     if FileControl.check_write_access_in(top.handle, file_name, true) is not :done {
       fail FsError.denied
     }
@@ -51,7 +53,7 @@ fn update_in_own_group<E>(path: Path, revised: fn([u8]) -> List<u8> fails E) -> 
       else => fail FsError.other
     }
 
-    some(reach)
+    Regrouping.regrouped(reach)
   })
 }
 

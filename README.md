@@ -246,8 +246,8 @@ Proved about the whole program, trusting Stet's file library:
 - **Searching saves nothing.** `survey`, `find`, `browse` and `scattered` never create or write the
   labels file.
 - **Advice files are left alone.** The program lists folders and looks at names, and the only file
-  that it reads is the labels file. It replaces only a file of that name, and sets permissions only
-  on a file that it has open. That it creates or replaces no other file, and sets no other's
+  that it reads or replaces is the top folder's labels file. It sets permissions only on a file
+  that it has open. That it creates no other file, and sets no other's
   permissions, is tested, and checked at run time. The proof doesn't cover where the name
   .shelf-labels.json leads. A symbolic link that ends on the shelf is refused at run time, just
   before each use. A hard link, a link to an outside file and a link that's swapped in after that

@@ -46,6 +46,8 @@ claim never uses files except [
   labels_file.update_in_own_group,
 ]
 
+// Whatever is read or replaced is the top folder's labels file. `update_in_own_group` carries this
+// on in its own claims.
 claim before io.read(path) { last labels_file.locate returned located and path == located }
 claim before io.update(path) { last labels_file.locate returned located and path == located }
 

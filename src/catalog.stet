@@ -117,24 +117,24 @@ pub fn Catalog.kinds(self) -> List<Kind> {
 // Tells whether any folder is under this name's label.
 pub fn Catalog.has_name(self, name: Id) -> Bool { @spellings.has(@staff.label_of(name)) }
 
-// Returns the names that are on the shelf, or have a kind, and that are typed as `bare` without
-// their accents. One may come twice.
-pub fn Catalog.names_like(self, bare: Id) -> List<Id> {
-  claim every name in result { name.is_typed_as(bare) }
+// Returns known names that pass the test, including all that are on the shelf or have a kind. One
+// may come twice.
+pub fn Catalog.names_where(self, passes: pure fn(Id) -> Bool) -> List<Id> {
+  claim every name in result { passes(name) }
   claim every name: Id {
-    if name.is_typed_as(bare) and (@has_name(name) or @kind_of(@staff.label_of(name)) is not none) {
+    if passes(name) and (@has_name(name) or @kind_of(@staff.label_of(name)) is not none) {
       result.has(name)
     }
   }
 
-  keys_like(@spellings, bare)
-    + keys_like(@guesses, bare)
-    + keys_like(@staff.roles, bare)
-    + keys_like(@staff.joins, bare)
+  keys_where(@spellings, passes)
+    + keys_where(@guesses, passes)
+    + keys_where(@staff.roles, passes)
+    + keys_where(@staff.joins, passes)
 }
 
-fn keys_like<T>(map: Map<Id, T>, bare: Id) -> List<Id> {
-  map.filter_map((name, _) => if name.is_typed_as(bare) { name } else { none })
+fn keys_where<T>(map: Map<Id, T>, passes: pure fn(Id) -> Bool) -> List<Id> {
+  map.filter_map((name, _) => if passes(name) { name } else { none })
 }
 
 // A known name that isn't a label on the shelf came from staff, so they've spelled it.

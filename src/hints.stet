@@ -1,4 +1,5 @@
-// Suggestions for staff. Nothing here changes the catalog.
+// Suggestions for staff, from names that are spelled alike. That's a looser match than a search's,
+// so nothing here decides what a name means.
 import text_search
 import ./catalog { Catalog }
 import ./names { Id }
@@ -9,13 +10,13 @@ fn skeleton(spelling: Str) -> Text {
 }
 
 // Returns each set of labels that differ only in accents or word breaks.
-pub fn lookalikes(shelf: Catalog) -> List<List<Id>> {
+pub fn spelled_alike(shelf: Catalog) -> List<List<Id>> {
   alike = shelf.sorted(shelf.spellings.keys()).group_by(label => skeleton(shelf.spellings[label]))
   alike.values().filter(group => group.size > 1)
 }
 
-// Suggests the labels that look alike, and any other names that the spelling may stand for.
-pub fn no_such_name(shelf: Catalog, spelling: Str, meant: [Id] = []) -> Text {
+// Suggests the labels that are spelled alike, and any other names that the spelling may stand for.
+pub fn no_such_name(shelf: Catalog, spelling: Str, meant: [Id]) -> Text {
   wanted = skeleton(spelling)
   var alike = shelf.spellings.values().filter(other => skeleton(other) == wanted)
   for name in meant { alike.push_unique(shelf.spelling_of(name)) }

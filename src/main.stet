@@ -8,9 +8,10 @@ import printf
 import system { Disk }
 import unix { FileControl, FileInfo }
 import ./browse
+import ./catalog { Catalog }
 import ./labels_file
 import ./listing
-import ./lookalikes
+import ./lookup { Search }
 import ./names { KindSpelling, Spelling }
 import ./queries
 import ./report { Report }
@@ -129,6 +130,20 @@ fn print_paths(paths: [Text], options: Find) {
   )
 }
 
+// Reads the shelf, works out what the typed words mean there, and warns of their look-alikes.
+fn start_search(
+  top: Path,
+  edit problems: List<Text>,
+  subjects: [Text],
+  callers: [Text] = [],
+  kinds: [Text] = [],
+) -> (Catalog, Search) {
+  shelf = queries.open(top, edit problems)
+  search = lookup.resolve(shelf, subjects, callers, kinds)
+  warn_once_each(search.warnings)
+  (shelf, search)
+}
+
 fn run(top: Path, top_name: Str, command: Command, edit problems: List<Text>) {
   // Searching never changes the saved labels. Of the calls allowed above, only these write.
   claim if command is :survey | :browse(_, _) | :find(_, _) | :scattered(_) {
@@ -142,25 +157,16 @@ fn run(top: Path, top_name: Str, command: Command, edit problems: List<Text>) {
   match command {
     :survey => print(survey.survey(queries.open(top, edit problems)))
     :browse(spellings, options) => {
-      shelf = queries.open(top, edit problems)
-      chosen = queries.labels_named(shelf, spellings)
-      callers = queries.callers_named(shelf, options.callers)
-      order = queries.kinds_named(shelf, options.by)
-      warn_once_each(lookalikes.in_search(shelf, spellings, options.callers, options.by))
-      print(browse.browse(shelf, chosen, callers, order))
+      (shelf, search) = start_search(top, edit problems, spellings, options.callers, options.by)
+      print(browse.browse(shelf, search.chosen, search.callers, search.order))
     }
     :find(spellings, options) => {
-      shelf = queries.open(top, edit problems)
-      chosen = queries.labels_named(shelf, spellings)
-      callers = queries.callers_named(shelf, options.callers)
-      warn_once_each(lookalikes.in_search(shelf, spellings, options.callers, []))
-      print_paths(queries.find(shelf, chosen, callers, top_name), options)
+      (shelf, search) = start_search(top, edit problems, spellings, options.callers)
+      print_paths(queries.find(shelf, search.chosen, search.callers, top_name), options)
     }
     :scattered(spellings) => {
-      shelf = queries.open(top, edit problems)
-      chosen = queries.labels_named(shelf, spellings)
-      warn_once_each(lookalikes.in_search(shelf, spellings, [], []))
-      print(scattered.scattered(shelf, chosen))
+      (shelf, search) = start_search(top, edit problems, spellings)
+      print(scattered.scattered(shelf, search.chosen))
     }
     :label(kind, spellings) => print(teach(top, :set_role(:kind(names.kind(kind))), spellings))
     :ignore(spellings) => print(teach(top, :set_role(:ignored), spellings))
@@ -182,7 +188,7 @@ fn main() -> u8 {
   var problems = List<Text>(), exit = Exit.done
   run(options.shelf.path(), options.shelf.text(), options.command, edit problems) catch e {
     warn("{e}")
-    exit = if e is queries.NotFound(_) { :not_found } else { :failed }
+    exit = if e is lookup.NotFound(_) { :not_found } else { :failed }
   }
 
   // A name that wasn't found may be in the part that couldn't be read.

@@ -31,7 +31,7 @@ pub fn survey(shelf: Catalog) -> Report {
 
   out.section(
     "Spelled alike, and kept apart unless you join them",
-    hints.lookalikes(shelf).map(group => [shelf.spelled(group).join(", ")]),
+    hints.spelled_alike(shelf).map(group => [shelf.spelled(group).join(", ")]),
   )
 
   out.section("Staff labels that match nothing", hints.unused_labels(shelf).map(remark => [remark]))

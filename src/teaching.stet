@@ -1,7 +1,7 @@
 // The commands with which staff say what names mean.
 import ./labels { Labels, Role, role_text }
 import ./labels_file
-import ./lookalikes
+import ./lookup
 import ./names { Id }
 import ./nesting { Nesting }
 import ./report { Report }
@@ -27,11 +27,11 @@ pub fn teach(shelf: Path, change: Change, spellings: [Text]) -> Report {
   var out = Report()
   for spelling in spellings { out.add(describe(staff, change, names.id(spelling))) }
   if change is :set_role(some(:kind(kind))) {
-    out.warnings += lookalikes.in_saved_kinds(staff, kind)
+    out.warnings += lookup.saved_kind_warnings(staff, kind)
   }
 
-  if change is :put_within(outer) { out.warnings += lookalikes.in_saved_names(staff, [outer]) }
-  out.warnings += lookalikes.in_saved_names(staff, spellings)
+  if change is :put_within(outer) { out.warnings += lookup.saved_name_warnings(staff, [outer]) }
+  out.warnings += lookup.saved_name_warnings(staff, spellings)
   out.warnings += warnings
   out
 }

@@ -81,7 +81,7 @@ test "one province spelled twice isn't flagged, and nor are two ignored names" w
   })
 }
 
-test "names that look alike are pointed out, but not merged" with scenarios {
+test "names that are spelled alike are pointed out, but not merged" with scenarios {
   with_shelf(["Đà Nẵng/a", "da-nang/b", "Ðà Nẵng/c", "Huế/d"], () => {
     expect output("survey").ends_with("unless you join them\n  Ðà Nẵng, Đà Nẵng, da-nang\n")
     expect output("find 'Đà Nẵng'") == "s/Đà Nẵng/a\n"
@@ -90,7 +90,7 @@ test "names that look alike are pointed out, but not merged" with scenarios {
   })
 }
 
-test "each label with no folder is listed, with the folders that look like it" with scenarios {
+test "each label with no folder is listed, with the folders spelled like it" with scenarios {
   with_shelf(["Xã 1/a.txt", "Xa 2/b.txt", "Xa-2/c.txt"], () => {
     write_labels([
       `{"name": "Xa 2", "ignored": true}`,

@@ -17,7 +17,7 @@ import ./queries
 import ./report { Report }
 import ./scattered
 import ./survey
-import ./teaching { teach }
+import ./teaching
 
 // No advice file is opened, changed or moved. The program only lists folders and looks at names,
 // apart from reading, creating and updating the labels file.
@@ -168,13 +168,13 @@ fn run(top: Path, top_name: Str, command: Command, edit problems: List<Text>) {
       (shelf, search) = start_search(top, edit problems, spellings)
       print(scattered.scattered(shelf, search.chosen))
     }
-    :label(kind, spellings) => print(teach(top, :set_role(:kind(names.kind(kind))), spellings))
-    :ignore(spellings) => print(teach(top, :set_role(:ignored), spellings))
-    :unlabel(spellings) => print(teach(top, :set_role(none), spellings))
-    :join(name, others) => print(teach(top, :join, [name] + others))
-    :split(spellings) => print(teach(top, :split, spellings))
-    :within(outer, spellings) => print(teach(top, :put_within(outer), spellings))
-    :detach(spellings) => print(teach(top, :detach, spellings))
+    :label(kind, spellings) => print(teaching.set_role(top, :kind(names.kind(kind)), spellings))
+    :ignore(spellings) => print(teaching.set_role(top, :ignored, spellings))
+    :unlabel(spellings) => print(teaching.set_role(top, none, spellings))
+    :join(name, others) => print(teaching.join(top, [name] + others))
+    :split(spellings) => print(teaching.split(top, spellings))
+    :within(outer, spellings) => print(teaching.put_within(top, outer, spellings))
+    :detach(spellings) => print(teaching.detach(top, spellings))
   }
 }
 

@@ -2,9 +2,9 @@
 import ./callers { is_general, select }
 import ./catalog { Catalog, Folder }
 import ./flags
-import ./listing
 import ./names { Id, Kind }
 import ./report { Report }
+import ./shelf_paths
 
 // With an order, shows the documents as if everyone had nested their folders that way. Without one,
 // shows what else they could be narrowed by.
@@ -153,7 +153,7 @@ fn add_documents(edit out: Report, shelf: Catalog, folders: [Folder], callers: [
     general = is_general(shelf, folder, callers)
     flag = flags.flag(shelf, folder)
     for document in folder.documents {
-      var line = "{indent}{listing.join_path(folder.path, document.name)}"
+      var line = "{indent}{shelf_paths.join_path(folder.path, document.name)}"
       if document.is_link { line.add("  (link)") }
       if general { line.add("  (general)") }
       if flag is some(remark) { line.add("  {remark}") }

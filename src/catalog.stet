@@ -5,6 +5,7 @@ import ./listing { Document, Listing }
 import ./names { Id, Kind }
 import ./nesting { Nesting }
 import ./outline { Outline }
+import ./shelf_paths
 
 // `labels` has one item for each name in `path`, from the top down.
 pub data Folder { path: Text, labels: List<Id>, documents: List<Document> }
@@ -22,7 +23,7 @@ pub type Catalog {
   claim @nesting.follows(@staff)
   // A folder's labels are the names in its own path, after staff's joins.
   claim every folder in @folders {
-    folder.labels == listing.names_in(folder.path).map(name => @staff.label_of(names.id(name)))
+    folder.labels == shelf_paths.names_in(folder.path).map(name => @staff.label_of(names.id(name)))
   }
 
 // What a label is, and on whose word.
@@ -39,7 +40,7 @@ pub fn Catalog.new(found: Listing, take staff: Labels) -> Catalog {
 
   folders = found.folders.map((path, documents) => Folder {
     path,
-    labels: listing.names_in(path).map(name => staff.label_of(names.id(name))),
+    labels: shelf_paths.names_in(path).map(name => staff.label_of(names.id(name))),
     documents,
   })
 
@@ -58,7 +59,7 @@ fn choose_spellings(folders: [Folder], staff: Labels) -> Map<Id, Text> {
   var uses = Map<Id, Map<Text, Int>>()
   for folder in folders {
     label = folder.labels.last() else continue
-    (_, name) = listing.split_path(folder.path)
+    (_, name) = shelf_paths.split_path(folder.path)
     edit counts = uses.get_or_insert(label, Map())
     if names.id(name) == label { counts.increment(names.tidy(name)) }
   }

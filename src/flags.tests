@@ -1,5 +1,6 @@
 import ./labels { Labels }
 import ./listing { Listing }
+import ./shelf_paths
 
 // Letters are of kind x, and digits of kind y. A link such as "ab" puts a within b.
 fn shelf_with(path: Str, links: [Text]) -> Catalog {
@@ -12,8 +13,8 @@ fn shelf_with(path: Str, links: [Text]) -> Catalog {
 
   var found = Listing { folders: Map() }
   found.folders[""] = []
-  for depth in 1..=listing.names_in(path).size {
-    found.folders[listing.names_in(path)[..depth].join("/")] = []
+  for depth in 1..=shelf_paths.names_in(path).size {
+    found.folders[shelf_paths.names_in(path)[..depth].join("/")] = []
   }
 
   Catalog(found, staff)

@@ -7,13 +7,14 @@ import file_trees
 import io
 import system { FileTime }
 import unix { FileInfo, Metadata }
+import ./shelf_paths { join_path, split_path }
 
 // A file, or a symbolic link to anything. Names are in `system.decode_file_name`'s form.
 pub data Document { name: Text, is_link: Bool = false }
 
 pub data Listing {
-  // The documents directly in each folder, by its path below the shelf. The top's path is "", and
-  // a folder comes before those inside it.
+  // The documents directly in each folder, by its path below the shelf. A folder comes before
+  // those inside it.
   folders: Map<Text, List<Document>>,
   // A message for each part of the shelf that couldn't be read.
   problems: List<Text> = [],
@@ -115,25 +116,4 @@ pub fn Listing.add_document(edit self, path: Str, is_link: Bool) {
 
   (folder, name) = split_path(path)
   @folders.get_or_insert(folder, []).push(Document { name, is_link })
-}
-
-// Returns the folder that holds the path, and its last name.
-pub fn split_path(path: Str) -> (Str, Str) {
-  claim not result.1.has('/')
-  claim path.starts_with("/") or join_path(result.0, result.1) == path
-
-  (before, after) = path.cut_last('/')
-  if after is some(name) { (before, name) } else { ("", path) }
-}
-
-pub fn names_in(path: Str) -> List<Str> {
-  claim result.join("/") == path
-  claim every name in result { not name.has('/') }
-  claim result.is_empty() == path.is_empty()
-
-  if path.is_empty() { [] } else { path.split('/').list() }
-}
-
-pub fn join_path(folder: Str, name: Str) -> Text {
-  if folder.is_empty() { name } else { "{folder}/{name}" }
 }

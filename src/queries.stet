@@ -5,6 +5,7 @@ import ./catalog { Catalog, Folder }
 import ./labels_file
 import ./listing { Document }
 import ./names { Id }
+import ./shelf_paths
 
 // Builds the catalog, and adds a message to `problems` for each part that couldn't be read.
 pub fn open(shelf: Path, edit problems: List<Text>) -> Catalog {
@@ -49,5 +50,5 @@ pub fn find(shelf: Catalog, chosen: [Id], callers: [Id], top: Str) -> List<Text>
 }
 
 fn full_path(top: Str, folder: Folder, document: Document) -> Text {
-  "{top.trim_suffix("/")}/{listing.join_path(folder.path, document.name)}"
+  "{top.trim_suffix("/")}/{shelf_paths.join_path(folder.path, document.name)}"
 }

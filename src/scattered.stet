@@ -1,9 +1,9 @@
 // The `scattered` command, which shows where one subject is spread over several branches.
 import ./catalog { Catalog, Folder }
-import ./listing
 import ./names { Id }
 import ./nesting { Nesting }
 import ./report { Report }
+import ./shelf_paths
 
 // A topmost folder that's under the whole subject. All that's below it is on that subject.
 data Branch { labels: List<Id>, documents: Int = 0 }
@@ -58,7 +58,7 @@ fn overview(shelf: Catalog) -> Report {
 // Counts the folder's documents in the branch that's this far down its path.
 fn add_folder(edit branches: Map<Text, Branch>, folder: Folder, depth: Int) {
   if folder.documents.is_empty() { return }
-  path = listing.names_in(folder.path)[..depth].join("/")
+  path = shelf_paths.names_in(folder.path)[..depth].join("/")
   edit branch =
     branches.get_or_insert_by(path, () => Branch { labels: copy folder.labels[..depth] })
   branch.documents += folder.documents.size

@@ -25,7 +25,7 @@ const max_walks = 3
 
 pub fn read_shelf(shelf: Path) -> Listing {
   claim if succeeds and result.problems.is_empty() {
-    Listing.add never failed and last Walk.is_current returned true
+    Listing.add never failed and last Walk.saw_whole_shelf returned true
   }
 
   top = io.Folder.open_to_read(shelf)
@@ -33,7 +33,7 @@ pub fn read_shelf(shelf: Path) -> Listing {
   loop {
     var done = walk(top)
     walks += 1
-    if done.is_current(top) { return done.listing }
+    if done.saw_whole_shelf(top) { return done.listing }
     if walks == max_walks or not done.listing.problems.is_empty() {
       done.listing.problems.push("the shelf changed while it was being read")
       return done.listing

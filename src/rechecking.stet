@@ -1,5 +1,18 @@
-// Checks that a walk found the shelf as it stood at one moment. A walk says nothing of what's moved
-// from a folder that it hasn't reached into one that it has passed.
+// Checks that a walk found the shelf as it stood at one moment. A walk alone can't tell, since it
+// misses whatever is moved from a folder that it hasn't reached into one that it has passed.
+//
+// Why the check is enough:
+// 1. Whatever comes, goes or moves changes the stamp of each folder that it enters or leaves, and
+//    the walk took each stamp before it listed that folder. So a folder that still has its stamp
+//    has held the same names all along, unless the stamp was too recent to show a second change.
+// 2. The other folders are in doubt, but may only have had a hidden file saved, such as the labels.
+//    So they're listed again and compared with the walk. A folder that has gone fails that itself.
+// 3. Those listings come one after another, so a move between two of the folders could fool them.
+//    But it would change both stamps, so a round of listings needs to see at most one change.
+// 4. Before that round, something could have left one of them for a folder that had passed step 1.
+//    So if any stamp had changed, all are read once more, and no other may have.
+//
+// README.md lists the moves that still can't be noticed.
 part of listing
 
 // A folder gets a new stamp when it's replaced, or a name in it comes or goes.
@@ -14,10 +27,20 @@ fn Stamp.of(details: Metadata) -> Stamp {
   }
 }
 
+// Linux takes file times from a clock that ticks every 10 ms at the slowest. This allows twice
+// that.
+const fine_tick = 20ms
+
+// Some disks keep coarser times, and FAT's steps are the longest.
+const coarse_tick = 2s
+
+// Those disks keep nothing finer than a hundredth of a second, which is how they're recognized.
+const hundredth_in_nanos = 10_000_000
+
 // A second change within a tick of the disk's clock can leave the stamp as it was.
-fn Stamp.may_hide_change(self, since: Moment) -> Bool {
-  tick = if @changed.subsecond_nanos % 10_000_000 == 0 { 2s } else { 20ms }
-  @changed.moment() + tick >= since
+fn Stamp.is_too_recent(self, walk_started: Moment) -> Bool {
+  is_coarse = @changed.subsecond_nanos % hundredth_in_nanos == 0
+  @changed.moment() + (if is_coarse { coarse_tick } else { fine_tick }) >= walk_started
 }
 
 // Returns none if the folder has gone, or can't be looked at.
@@ -25,19 +48,17 @@ fn stamp_now(top: io.Folder, path: Str) -> Stamp? {
   Stamp.of(try (file_details.metadata_in(top, path) catch _ { return none }))
 }
 
-fn Walk.is_current(self, top: io.Folder) -> Bool {
-  // A new stamp may only mean that a hidden file was saved, such as the labels.
+// Makes the whole check.
+fn Walk.saw_whole_shelf(self, top: io.Folder) -> Bool {
   touched = @touched(top)
-  recent = @stamps.filter_map(((path, stamp)) => if stamp.may_hide_change(@started) {
-    copy path
-  } else {
-    none
+  recent = @stamps.filter_map(((path, stamp)) => {
+    if stamp.is_too_recent(@started) { copy path } else { none }
   })
 
-  doubtful = Set.of(touched + recent)
-  if not @hold_together(top, doubtful.difference(@failed).keys()) { return false }
+  doubtful = Set.of(touched + recent).difference(@failed).keys()
+  if not @relisting_agrees(top, doubtful) { return false }
 
-  // Something could have left those for another folder, just before they were listed again.
+  // This is step 4.
   touched.is_empty() or Set.of(touched).has_all(Set.of(@touched(top)))
 }
 
@@ -71,30 +92,29 @@ fn touched_among(top: io.Folder, stamps: [(Text, Stamp)]) -> List<Text> {
   touched
 }
 
-// A long listing can miss a name that's being changed, so one that's disturbed is repeated.
-const max_listings = 16
+// A long listing can miss a name that's being changed, so a round that sees a change is repeated.
+const max_rounds = 16
 
-// Tells whether these folders all hold what the walk found, at one moment. One of them may be
-// changing even then, as the top is while labels are saved, since a move out of it would touch two.
-fn Walk.hold_together(self, top: io.Folder, paths: [Text]) -> Bool {
-  var was_calm = false
-  for _ in 0..max_listings {
+// Does steps 2 and 3. If no round is free of changes, it settles for one in which a single folder
+// changed, as the top does while labels keep being saved.
+fn Walk.relisting_agrees(self, top: io.Folder, paths: [Text]) -> Bool {
+  var had_round_with_one_change = false
+  for _ in 0..max_rounds {
     before = paths.map(path => (path, stamp_now(top, path)))
-    if not paths.all(path => @holds(top, path) catch _ { false }) { return false }
-    disturbed = before.count(((path, stamp)) => stamp_now(top, path) != stamp)
-    if disturbed == 0 { return true }
-    if disturbed == 1 { was_calm = true }
+    if not paths.all(path => @has_same_names(top, path) catch _ { false }) { return false }
+    changes = before.count(((path, stamp)) => stamp_now(top, path) != stamp)
+    if changes == 0 { return true }
+    if changes == 1 { had_round_with_one_change = true }
   }
 
-  was_calm
+  had_round_with_one_change
 }
 
-fn Walk.holds(self, top: io.Folder, path: Str) -> Bool {
-  if path.is_empty() { @matches(top, path) } else { @matches(top.subfolder(path), path) }
-}
-
-// Tells whether the folder has the documents that the walk found at `path`, and no new folder.
-fn Walk.matches(self, folder: io.Folder, path: Str) -> Bool {
+// Tells whether the folder at `path` has the documents that the walk found there, and no new
+// folder.
+fn Walk.has_same_names(self, top: io.Folder, path: Str) -> Bool {
+  below = if path.is_empty() { none } else { some(top.subfolder(path)) }
+  folder = if below is some(opened) { opened } else { top }
   :ok(entries) = FileInfo.read_folder(folder.handle) else return false
   var documents = Set<Text>()
   for entry in entries {

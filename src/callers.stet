@@ -1,4 +1,6 @@
 // Decides which documents apply to a caller. Each `--for` gives one label, such as a district.
+part proofs/callers
+
 import ./catalog { Catalog, Folder }
 import ./names { Id, Kind }
 import ./nesting { chains_join }
@@ -13,25 +15,8 @@ pub spec fn applies(shelf: Catalog, folder: Folder, caller: Id) -> Bool {
 
 spec fn rules_out(shelf: Catalog, folder: Folder, label: Id, caller: Id) -> Bool {
   kind = shelf.kind_of(label) else return false
-  (is_another_part(shelf, label, caller) and not is_shared(shelf, folder, label, caller))
-    or misses_kind(shelf, folder, kind, caller)
-}
-
-// The label lies within one of the caller's without being one, as a neighboring district does.
-spec fn is_another_part(shelf: Catalog, label: Id, caller: Id) -> Bool {
-  not shelf.nesting.is_in(caller, label) and any own: Id {
-    shelf.nesting.is_in(caller, own) and shelf.nesting.is_in(label, own)
-  }
-}
-
-// The folder is also under a caller's label of this one's kind, which this one doesn't lie within.
-spec fn is_shared(shelf: Catalog, folder: Folder, label: Id, caller: Id) -> Bool {
-  any own: Id {
-    shelf.nesting.is_in(caller, own)
-      and shelf.is_under(folder, own)
-      and shelf.kind_of(own) == shelf.kind_of(label)
-      and not shelf.nesting.is_in(label, own)
-  }
+  misses_kind(shelf, folder, kind, caller)
+    or (is_another_part(shelf, label, caller) and not has_peer(shelf, folder, label, caller))
 }
 
 // The caller has labels of this kind, and the folder is under none of them.
@@ -44,6 +29,26 @@ spec fn misses_kind(shelf: Catalog, folder: Folder, kind: Kind, caller: Id) -> B
         and shelf.kind_of(own) == kind
         and shelf.is_under(folder, own)
     }
+}
+
+// The label lies within one of the caller's without being one, as a neighboring district does.
+spec fn is_another_part(shelf: Catalog, label: Id, caller: Id) -> Bool {
+  not shelf.nesting.is_in(caller, label) and any own: Id {
+    shelf.nesting.is_in(caller, own) and shelf.nesting.is_in(label, own)
+  }
+}
+
+// The folder is also under a peer of the label that's one of the caller's. So Huế doesn't keep
+// Hà Nội/Huế from a caller in Hà Nội, even if both provinces lie within the country.
+spec fn has_peer(shelf: Catalog, folder: Folder, label: Id, caller: Id) -> Bool {
+  any own: Id {
+    shelf.nesting.is_in(caller, own) and shelf.is_under(folder, own) and is_peer(shelf, label, own)
+  }
+}
+
+// A label's peers are the others of its kind that it doesn't lie within.
+spec fn is_peer(shelf: Catalog, label: Id, other: Id) -> Bool {
+  shelf.kind_of(other) == shelf.kind_of(label) and not shelf.nesting.is_in(label, other)
 }
 
 // Returns the folders that are under all the chosen labels, and that apply to each of `callers`.
@@ -104,77 +109,52 @@ spec fn CallerLabels.is_on(self, shelf: Catalog) -> Bool {
 }
 
 fn CallerLabels.admits(self, shelf: Catalog, folder: Folder) -> Bool {
-  claim if @is_on(shelf) { result == applies(shelf, folder, @caller) }
+  proved require @is_on(shelf)
+  claim result == applies(shelf, folder, @caller)
 
   over = shelf.labels_over(folder)
+  if over.has(@caller) { return true }
+
   met = over.intersection(@own)
   met_kinds = kinds_of(shelf, met)
-  prove if @is_on(shelf) {
-    every label: Id {
-      is_another_part(shelf, label, @caller) == (@parts.has(label) and not @own.has(label))
-    }
-  }
-
-  prove if @is_on(shelf) {
-    every kind: Kind {
-      misses_kind(shelf, folder, kind, @caller) == (@kinds.has(kind) and not met_kinds.has(kind))
-    }
-  }
-
-  prove if @is_on(shelf) {
-    every label: Id {
-      is_shared(shelf, folder, label, @caller) == has_peer(shelf, label, met)
-    }
-  }
-
-  if over.has(@caller) { return true }
-  var cleared = Set<Id>()
+  proof sets_follow_rule(shelf, folder, self, met, met_kinds)
+  var peers = Peers { shelf, among: met }
   for label in over {
-    invariant every done in cleared { has_peer(shelf, done, met) }
+    invariant identical(peers.shelf, shelf) and identical(peers.among, met)
     invariant every done in over {
-      if @is_on(shelf) and not _rest.has(done) { not rules_out(shelf, folder, done, @caller) }
+      _rest.has(done) or not rules_out(shelf, folder, done, @caller)
     }
 
     kind = shelf.kind_of(label) else continue
     if @kinds.has(kind) and not met_kinds.has(kind) { return false }
-    if @parts.has(label) and not @own.has(label) and not cleared.has(label) {
-      cleared.add_all(with_peer(shelf, label, met) else return false)
-    }
+    if @parts.has(label) and not @own.has(label) and not peers.exist_for(label) { return false }
   }
 
   true
 }
 
-// One of `own` is of this label's kind, and the label doesn't lie within it.
-spec fn has_peer(shelf: Catalog, label: Id, own: Set<Id>) -> Bool {
-  any peer: Id {
-    own.has(peer)
-      and shelf.kind_of(peer) == shelf.kind_of(label)
-      and not shelf.nesting.is_in(label, peer)
-  }
-}
-
-// If the label has a peer, returns it and its outer labels of that kind. They have one too, so a
-// long chain needn't be followed again from each of them.
-fn with_peer(shelf: Catalog, label: Id, own: Set<Id>) -> Set<Id>? {
-  claim (result is not none) == has_peer(shelf, label, own)
-  claim if result is some(found) {
-    found.has(label) and every each in found { has_peer(shelf, each, own) }
+// Looks for peers among some labels, and remembers which labels it has found to have one.
+type Peers { shelf: read Catalog, among: read Set<Id>, found_for: Set<Id> = Set() }
+  claim every label in @found_for {
+    any other in @among { is_peer(@shelf, label, other) }
   }
 
-  kind = shelf.kind_of(label)
-  var outers = shelf.nesting.around([label])
-  if not own.any(peer => shelf.kind_of(peer) == kind and not outers.has(peer)) { return none }
-  prove every outer in outers {
-    every peer: Id {
-      if shelf.nesting.is_in(outer, peer) { shelf.nesting.is_in(label, peer) }
-    }
-  } by {
-    chains_join(shelf.nesting, label, outer, peer)
+fn Peers.exist_for(edit self, label: Id) -> Bool {
+  claim result == any other in @among { is_peer(@shelf, label, other) }
+  claim identical(@shelf, old @shelf) and identical(@among, old @among)
+
+  if @found_for.has(label) { return true }
+  kind = @shelf.kind_of(label)
+  var outers = @shelf.nesting.around([label])
+  if not @among.any(other => @shelf.kind_of(other) == kind and not outers.has(other)) {
+    return false
   }
 
-  outers.retain(outer => shelf.kind_of(outer) == kind)
-  outers
+  // Its outer labels of that kind have the same peer, so a long chain is only followed once.
+  proof outer_labels_keep_peers(@shelf, label)
+  outers.retain(outer => @shelf.kind_of(outer) == kind)
+  @found_for.add_all(outers)
+  true
 }
 
 fn kinds_of(shelf: Catalog, labels: Set<Id>) -> Set<Kind> {

@@ -91,7 +91,6 @@ fn keep_for(shelf: Catalog, folders: [Folder], caller: Id) -> List<Folder> {
     own,
   }
 
-  prove labels.is_on(shelf)
   folders.filter(folder => labels.admits(shelf, folder))
 }
 

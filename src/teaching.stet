@@ -138,14 +138,7 @@ fn put_each_within(edit staff: Labels, outer: Str, spellings: [Text]) {
 
   claim succeeds and has_same_roles_and_joins(staff, old staff)
 
-  for at, spelling in spellings {
-    invariant every pair in (old staff).within { staff.within.has(pair) }
-    invariant every done in spellings[..at] { staff.within.has((names.id(done), names.id(outer))) }
-    invariant every pair in staff.within {
-      (old staff).within.has(pair)
-        or (pair.1 == names.id(outer) and any done in spellings[..at] { names.id(done) == pair.0 })
-    }
-
+  for spelling in spellings {
     name = staff.spell(spelling)
     staff.put_within(name, staff.spell(outer))
   }

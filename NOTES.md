@@ -30,6 +30,9 @@
 - A document is a regular file or a symbolic link, which `browse` marks. Pipes, sockets, devices and
   anything whose name starts with a dot are left out. The shelf itself may be a link.
 - Only folder names are labels, and empty folders count as evidence.
+- A search may say that it's incomplete without trying again, if a folder vanishes just as it's
+  opened. Editing a document in place is no reason to warn, and nor are hidden files, unless they
+  keep changing in several folders at once.
 - A shelf that's itself renamed during a search, before its labels are read, counts as missing.
 - Control characters and bytes that aren't UTF-8 are printed as U+FFFD, except by `find -0`.
 
@@ -38,19 +41,27 @@
   does, as in `Hòa` and `Hoà`.
 - All names that are only whitespace are one name, which staff can type as `' '`.
 - A name has one kind across the whole shelf.
+- If only the odd path nests two names that belong at the same depth, as `Hà Nội/Huế/Đất đai` does,
+  guessing reads it as if the inner one weren't there. That covers one path, or up to one in ten,
+  where the volunteers otherwise file in one order. Where they mix kinds in one folder, a name also
+  has to hold the same kind of thing as its neighbor.
 - A label is shown as most of its folders spell it, and a kind in lower case. Joined names are shown
   as the first one given to `join`.
 
 ### Typing without accents
-- Only accents and the bar of `đ` may be left off, so the Icelandic `Ð` isn't typed as `d`.
+- Only accents and the bar of `đ` may be left off, so `hanoi` doesn't find `Hà Nội`, and the
+  Icelandic `Ð` isn't typed as `d`. A name with only some of its accents stands for no other.
 - A name that's on the shelf means itself even where it's then refused. So `--for Hue` is refused if
   the folder `Hue` has no kind, even if `Huế` has one.
-- If `--for`'s NAME can only stand for a label with no kind, it's refused as the full name is.
+- After `--for`, only names with a kind count, with or without a folder. So `--for hue` means `Hue`
+  if that has a kind, and otherwise `Huế` if `Huệ` has none. If it can only stand for a label with
+  no kind, it's refused as the full name is.
 - A kind is matched as a name is. So `--by tinh` means the kind `tinh` if there is one, and is
   refused if it could be `tỉnh` or `tính`.
-- Only a command that answers or saves warns of look-alikes. There's a line for each name, which
-  gives the label that it's listed under, and they come before the answer. A save goes by the names
-  and kinds that the labels file has afterwards, so it doesn't warn of one that's only a folder.
+- Only a command that answers or saves warns of look-alikes, and only for what's typed without
+  accents. Each name of another label gets a line on standard error before the answer, with the
+  label that it's listed under. A search goes by the names on the shelf, and after `--for` also by
+  those with a kind. A save goes by the names and kinds that the labels file has afterwards.
 
 ### Joined names
 - A name's label is its own once staff name it in `label` or `ignore`, or its entry in the labels
@@ -62,9 +73,10 @@
 - Splitting the name that others are listed under frees them all.
 
 ### Names within others
-- What `within` says of a joined name, inner or outer, holds for its whole label. After a split, it
-  stays with the names that were typed, and those are the names that `within` prints.
+- What `within` or `detach` says of a joined name holds for its whole label, whether it's inner or
+  outer. After a split, a `within` stays with the names that were typed, which are those it prints.
 - What lies within a name stays there when that name is detached.
+- A `within` changes no guess, since guessing sees only the folders.
 - A `within` or a `join` that would put a label within itself exits with 2, says "within itself" and
   saves nothing. A join says so even if the names' labels differ too.
 - An outer name is on the shelf if something within it is.
@@ -98,9 +110,10 @@
   of `within`, or a name or a kind that the commands would refuse, such as an empty one.
 - A hand-edited one may have joins that form a chain or a cycle, or lead to a name with no label.
   They're read as `join` commands, and if one would override a label, the file is damaged.
-- It may be a symbolic link to a file outside the shelf, which then counts as labels and not as
-  advice, even if a document also links to it. It's damaged if it's a link to a file on the shelf or
-  to nothing, or if it's a pipe or a folder.
+- It may be a symbolic link to a file outside the shelf. It's damaged if it's one to a file on the
+  shelf or to nothing, or if it's a pipe or a folder.
+- Whatever file its name leads to counts as labels and not as advice, even if a document also links
+  to it. That includes a hard link, and a link that's swapped in after the check.
 - Saves take turns on one machine, but may not across a network share. A save that's denied tries
   again for about a second before it fails.
 
@@ -109,9 +122,12 @@
   else does. A first saver who doesn't own the top folder also gets what its group does, so 570
   gives 660. If the disk refuses a group or a mode, or says that it doesn't support them, the file
   is saved without, but README.md has a limit on that.
-- With an access list, the file's owner may read and write it. A group that the file has to take,
-  and that isn't on the list, gets what outsiders and all the listed groups have in common. If that
-  takes a right from anyone, the save warns, whether it's the first or a later one.
+- With an access list, a new file's list names the folder's owner, and lets the file's owner read
+  and write. Entries that it would inherit don't count.
+- Anyone whom the file's list lets write can save. If they aren't in its group, it takes theirs, and
+  the old group keeps its rights by name. That doesn't work through a link.
+- A group that the file has to take, and that isn't on its list, gets what outsiders and all the
+  listed groups have in common. If that takes a right from anyone, the save warns.
 - If the list can't be set, others get only what everyone on it has. If it can't be read, they get
   nothing.
 - A top folder that has only a default list counts as having the list that its mode stands for.
